@@ -1,0 +1,14 @@
+# Notes
+
+## Open questions
+- SPEC.md gives no protocol, hardware or keep-out zone. They're ours, and README.md describes them. Should the hardware's sizes be settings, so that a team can match its own observatory?
+- SPEC.md has no sign-in, so whoever can reach the port may take control while it's free, or make it rain. Is that enough outside a test bench?
+- SPEC.md doesn't say what the mount does when the shutter closes. It goes on tracking and flipping, so a client that comes back finds its star.
+
+## Rules that must always hold
+1. No move takes the tube through the pier's keep-out zone, whether it's a slew, tracking or a flip.
+2. An exposure is refused if a flip would be needed before it ends, so no flip ever ruins one.
+3. Rain closes the shutter, and so does a controlling client that goes silent or goes away.
+4. The shutter never reopens by itself. Only the controlling client opens it, and only when it's dry.
+5. Once the dome has caught up, its slit stays in front of the telescope, and none of the light is blocked.
+6. Only one client is in control at a time, and nobody else can move the telescope.
