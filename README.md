@@ -1,0 +1,3 @@
+# Telescope and Dome
+
+A simulated observatory, for testing observing software in daylight.

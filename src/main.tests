@@ -1,0 +1,60 @@
+// These tests run the real main on a simulated network and clock, so a wait takes no time and a
+// race can be repeated.
+import time
+import server/scenarios { checkpoint, move_clock, send_sigterm, wait, write_bytes }
+
+// At this time the sidereal time at the default site is 5.9986 hours.
+const night = "2027-01-08T06:16:00Z"
+
+fn with_server(flags: [Str] = [], scenario: fn()) {
+  settings: List<Str> = ["--listen", "127.0.0.1:8090", "--start", night]
+  scenarios.run(main, settings: settings + flags, scenario)
+}
+
+// Sends a line on the named connection, which stays open, and returns the reply.
+fn ask(connection: Str, line: Str) -> Text {
+  write_bytes(connection, "{line}\n", 1s).bytes().utf8_lossy().trim()
+}
+
+fn field(reply: Str, name: Str) -> Text {
+  word = reply.words().first_where(word => word.starts_with("{name}="))
+    else panic("no {name} in {reply}")
+  word.trim_prefix("{name}=")
+}
+
+fn number(reply: Str, name: Str) -> F64 {
+  field(reply, name).to_float() else panic("{name} isn't a number in {reply}")
+}
+
+test "the observatory's clock starts where it's told, and runs at its own speed" with scenarios {
+  with_server(["--speed", "60"], () => {
+    expect field(ask("a", "poll"), "time").starts_with("2027-01-08T06:16:")
+    wait(30s)
+    move_clock(-5h)  // The machine's date has no effect.
+    reply = ask("a", "poll")
+    expect field(reply, "time").starts_with("2027-01-08T06:46:")
+    now = time.parse(field(reply, "time")) else panic("not a time")
+    solar_hours = (now - (time.parse(night) else panic("not a time"))).float_seconds() / 3600.0
+    expect number(reply, "lst").is_near(5.9986 + solar_hours * 1.002738, 0.0001)
+  })
+}
+
+test "a line that isn't a command closes the connection" with scenarios {
+  with_server(() => {
+    unknown = write_bytes("a", "hello\npoll\n", 1s)
+    expect unknown.bytes() == "error unknown_command\n" and unknown.is_closed()
+
+    long = write_bytes("b", "poll{" ".repeat(300)}\n", 1s)
+    expect long.bytes() == "error line_too_long\n" and long.is_closed()
+  })
+}
+
+test "a shutdown doesn't wait for an idle client" with scenarios {
+  with_server(() => {
+    expect ask("a", "poll").starts_with("ok ")
+    since = checkpoint()
+    send_sigterm()
+    expect since.exit_codes() == [0]
+    expect checkpoint().at - since.at < 1000
+  })
+}

@@ -1,0 +1,28 @@
+// The one observatory that all connections share, kept in step with the real clock.
+import shared_state { SharedState }
+import tasks
+import ./observatory { Observatory }
+import ./ticks { Speed }
+
+pub shared port Shared = SharedState<State>
+
+pub type State { observatory: Observatory, started: MonotonicTime, speed: Speed }
+
+pub fn new(observatory: Observatory, speed: Speed) -> SharedState<State> {
+  shared_state.new(State { observatory, started: Clock.monotonic(), speed })
+}
+
+// Brings the observatory up to the present and then runs `action`, with nothing in between.
+pub fn at_present<R: Owned>(action: pure fn(edit Observatory) -> R) -> R {
+  shared_state.change(Shared, (state, _) => {
+    state.observatory.advance_to(ticks.in_real_time(Clock.monotonic() - state.started, state.speed))
+    action(edit state.observatory)
+  })
+}
+
+// Keeps the simulation going between commands, so that none of them has much catching up to do.
+pub fn keep_time() {
+  while tasks.sleep(1s) is :woke {
+    at_present(_ => {})
+  }
+}
