@@ -28,6 +28,13 @@ pub fn from_degrees(degrees: F64) -> Int? { (degrees * F64(degree)).round().to_i
 
 pub fn to_degrees(angle: Int) -> F64 { F64(angle) / F64(degree) }
 
+pub fn to_radians(angle: Int) -> F64 { to_degrees(angle).to_radians() }
+
+// This is for what an inverse trigonometric function returns.
+pub fn from_radians(radians: F64) -> Int {
+  from_degrees(radians.to_degrees()) else panic("it's finite, and under a turn")
+}
+
 expect bearing(-degree) == 359 * degree
 expect signed(181 * degree) == -179 * degree
 expect from_degrees(-0.5) == -degree / 2

@@ -24,3 +24,22 @@ test "a year of ticks keeps up with the calendar" {
   error = angle.signed(counted - greenwich.sidereal_time(j2000 + ticks.to_duration(count)))
   expect error.abs() < angle.degree / 360_000
 }
+
+fn star(hour_degrees: Int, dec_degrees: Int) -> Pointing {
+  Pointing { hour_angle: hour_degrees * angle.degree, declination: dec_degrees * angle.degree }
+}
+
+test "a star on the equator sets six sidereal hours after the meridian" {
+  expect greenwich.visibility(star(0, 0)) == :sets_after(215_410)
+  expect greenwich.visibility(star(each(-91, 91, 180), 0)) == :below_horizon
+}
+
+test "some stars never set, and some never rise" {
+  expect greenwich.visibility(star(180, 40)) == :never_sets
+  expect greenwich.visibility(star(180, 38)) == :below_horizon
+  expect greenwich.visibility(star(0, -40)) == :below_horizon
+
+  south_pole = Site { latitude: -90 * angle.degree, longitude: 0 }
+  expect south_pole.visibility(star(180, -1)) == :never_sets
+  expect south_pole.visibility(star(0, 1)) == :below_horizon
+}

@@ -1,0 +1,159 @@
+// The mount, which chooses a side of the pier, slews, tracks, and flips when it runs out of room.
+import ./angle { Latitude, half_turn, quarter_turn }
+import ./pier { Pier, Pose }
+import ./sky { Pointing, Site, turn_per_tick }
+
+// Every star can be reached in two poses. Each is named for the side of the pier that the tube is
+// on when a star that's high in the sky crosses the meridian.
+pub type Side = east | west
+
+fn Side.other(self) -> Side {
+  if self is :east { :west } else { :east }
+}
+
+// The star that's being followed. Its pose moves with the sky, and the mount chases that.
+pub data Target { side: Side, pose: Pose, ticks_to_set: Size? }
+
+pub type Task = rest | park | follow(Target)
+
+pub type Mount {
+  pub readonly pier: Pier,
+  pub readonly pose: Pose = pier.parked,
+  pub readonly task: Task = :rest,
+}
+  claim @pier.allows(@pose) and @pier.allows(@goal())
+
+  // No move takes the tube through the keep-out zone.
+  claim every method {
+    @pier == old @pier and @pier.is_clear_between(old @pose, @pose)
+  }
+
+pub fn Mount.new(site: Site) -> Mount { Mount { pier: Pier { latitude: site.latitude } } }
+
+// Returns the pose that the mount is making for.
+pub fn Mount.goal(self) -> Pose { goal_of(@task, @pose) }
+
+fn goal_of(task: Task, pose: Pose) -> Pose {
+  match task {
+    :rest => pose
+    :park => pier.parked
+    :follow(target) => target.pose
+  }
+}
+
+pub fn Mount.is_slewing(self) -> Bool { @pose != @goal() }
+
+pub fn Mount.is_tracking(self) -> Bool { @task is :follow(_) and not @is_slewing() }
+
+// Starts for a star, on the side of the pier that can track it for longest without a flip.
+pub fn Mount.follow(edit self, star: Pointing, ticks_to_set: Size?) {
+  claim @task is :follow(target) and target.pose == pose_for(@pier, star, target.side)
+  claim every side: Side {
+    if @pier.allows(pose_for(@pier, star, side)) {
+      @goal().hour_axis <= pose_for(@pier, star, side).hour_axis
+    }
+  }
+
+  // The two poses are half a turn apart on the hour axis. The earlier has further to run, and if
+  // it's in the zone, the later one has the counterweight down.
+  earlier: Side = if pose_for(@pier, star, :east).hour_axis < 0 { :east } else { :west }
+  side = if @pier.allows(pose_for(@pier, star, earlier)) { earlier } else { earlier.other() }
+  @task = :follow(Target { side, pose: pose_for(@pier, star, side), ticks_to_set })
+}
+
+pub fn Mount.park(edit self) { @task = :park }
+
+pub fn Mount.stop(edit self) { @task = :rest }
+
+pub fn Mount.tick(edit self) {
+  // Tracking goes on undisturbed for as long as the star is up and the pier is clear.
+  claim if old @is_tracking() and old @can_track_for(1) {
+    @is_tracking()
+      and @side() == old @side()
+      and @pose.dec_axis == old @pose.dec_axis
+      and @pose.hour_axis == old @pose.hour_axis + turn_per_tick
+  }
+
+  task: Task = match @task {
+    :rest => :rest
+    :park => :park
+    :follow(target) => if target.ticks_to_set == 0 { :rest } else { :follow(target.next(@pier)) }
+  }
+
+  pose = @pier.step_toward(@pose, goal_of(task, @pose))
+  self = Mount { pier: @pier, pose, task }
+}
+
+// Whether the star stays up, and on this side of the pier, for that many ticks.
+pub spec fn Mount.can_track_for(self, ticks: Int) -> Bool {
+  :follow(target) = @task else return false
+  not @pier.keeps_out(target.pose.hour_axis + ticks * turn_per_tick, target.pose.dec_axis)
+    and (target.ticks_to_set else ticks) >= ticks
+}
+
+// Returns the target a tick later, on the other side of the pier if this one has run out of room.
+fn Target.next(self, pier: Pier) -> Target {
+  ticks_to_set: Size? = @ticks_to_set.map(ticks => ticks - 1)
+  hour_axis = @pose.hour_axis + turn_per_tick
+  if hour_axis <= pier.tracking_limit(@pose.dec_axis) {
+    return Target { side: @side, pose: Pose { ..@pose, hour_axis }, ticks_to_set }
+  }
+
+  flipped = Pose { hour_axis: hour_axis - half_turn, dec_axis: -@pose.dec_axis }
+  Target { side: @side.other(), pose: flipped, ticks_to_set }
+}
+
+// Returns how many more ticks the mount can track before it has to flip. That's none if there's no
+// star, or if it sets first.
+pub fn Mount.ticks_to_flip(self) -> Int? {
+  :follow(target) = @task else return none
+  ticks = (@pier.tracking_limit(target.pose.dec_axis) - target.pose.hour_axis) / turn_per_tick
+  if target.ticks_to_set is some(ticks_to_set) and ticks_to_set <= ticks { none } else { ticks }
+}
+
+pub fn Mount.ticks_to_set(self) -> Size? {
+  :follow(target) = @task else return none
+  target.ticks_to_set
+}
+
+// Predicts how long the slew has left, by running it on a copy.
+pub fn Mount.ticks_to_arrive(self) -> Int {
+  var future = copy self, ticks = 0
+  while future.is_slewing() {
+    future.tick()
+    ticks += 1
+  }
+
+  ticks
+}
+
+// The sides meet at the pole, so only the target can say which one that is.
+pub fn Mount.side(self) -> Side {
+  if @pose.dec_axis == 0 and @task is :follow(target) { return target.side }
+  if @pose.dec_axis < 0 { :west } else { :east }
+}
+
+// Returns where the tube points.
+pub fn Mount.pointing(self) -> Pointing {
+  Pointing {
+    hour_angle: angle.signed(@pose.hour_axis + hour_offset(@side())),
+    declination: toward_pole(@pier, quarter_turn - @pose.dec_axis.abs()),
+  }
+}
+
+fn pose_for(pier: Pier, star: Pointing, side: Side) -> Pose {
+  from_pole = quarter_turn - toward_pole(pier, star.declination)
+  Pose {
+    hour_axis: angle.signed(star.hour_angle - hour_offset(side)),
+    dec_axis: if side is :east { from_pole } else { -from_pole },
+  }
+}
+
+fn hour_offset(side: Side) -> Int {
+  if side is :east { quarter_turn } else { -quarter_turn }
+}
+
+// A southern mount is the mirror image of a northern one.
+fn toward_pole(pier: Pier, declination: Latitude) -> Latitude {
+  if pier.latitude < 0 { -declination } else { declination }
+}
