@@ -11,6 +11,7 @@ import ./ticks
 
 type DegreesNorth = F64 where -90.0 <= it <= 90.0
 type DegreesEast = F64 where -180.0 <= it <= 180.0
+type Silence = Duration where 1s <= it <= 24h
 
 // Simulates a telescope and its dome, for testing observing software in daylight.
 data Options is cli.Cli {
@@ -19,6 +20,7 @@ data Options is cli.Cli {
   longitude: DegreesEast = -111.6,  // the site's longitude, in degrees east
   start: Moment?,                   // the observatory's time at startup, if it isn't now
   speed: ticks.Speed = 1,           // how many times faster than real time it runs
+  silence: Silence = 30s,           // how long the controlling client may be silent, in real time
 }
 
 fn Options.site(self) -> Site {
@@ -32,12 +34,13 @@ fn Options.site(self) -> Site {
 fn main() {
   options = cli.read<Options>("observatory")
   address = options.listen
-  observatory = Observatory(options.site(), options.start else Clock.now())
+  max_silent_ticks = ticks.in_real_time(options.silence, options.speed)
+  observatory = Observatory(options.site(), options.start else Clock.now(), max_silent_ticks)
   with Shared = state.new(observatory, options.speed) {
     has_listened = listener.serve(
       address.host,
       address.port,
-      talk.options,
+      talk.options(options.silence),
       port => Console.line("listening on {address.line_with_port(port)}"),
       connection => talk.handle_connection(edit connection),
       talk.send_goodbye,

@@ -1,7 +1,8 @@
 // These tests run the real main on a simulated network and clock, so a wait takes no time and a
 // race can be repeated.
+import tasks
 import time
-import server/scenarios { checkpoint, move_clock, send_sigterm, wait, write_bytes }
+import server/scenarios { checkpoint, close, move_clock, send_sigterm, wait, write_bytes }
 
 // At this time the sidereal time at the default site is 5.9986 hours.
 const night = "2027-01-08T06:16:00Z"
@@ -36,6 +37,70 @@ test "the observatory's clock starts where it's told, and runs at its own speed"
     now = time.parse(field(reply, "time")) else panic("not a time")
     solar_hours = (now - (time.parse(night) else panic("not a time"))).float_seconds() / 3600.0
     expect number(reply, "lst").is_near(5.9986 + solar_hours * 1.002738, 0.0001)
+  })
+}
+
+test "the controller slews to a star, and anyone can watch" with scenarios {
+  with_server(["--silence", "5m"], () => {
+    expect field(ask("watcher", "poll"), "mount") == "parked"
+    expect ask("a", "control") == "ok"
+    expect ask("a", "goto 18 0") == "error below_horizon"
+    expect ask("a", "goto 25 0") == "error bad_arguments"
+
+    // This is two hours short of the meridian, and may go an hour past it.
+    plan = ask("a", "goto 08:00:00 -10:30:00")
+    expect field(plan, "side") == "west"
+    expect field(plan, "slew_left") == "33.5"
+    expect number(plan, "flip_in").is_near(3.0014 * 3590.17, 2.0)
+    expect field(ask("watcher", "poll"), "mount") == "slewing"
+
+    wait(34s)
+    expect ask("watcher", "poll").contains("mount=tracking ra=8.000000 dec=-10.50000")
+    expect ask("a", "stop") == "ok"
+    expect field(ask("watcher", "poll"), "mount") == "stopped"
+    expect ask("a", "park") == "ok side=west slew_left=33.5 flip_in=none sets_in=none"
+    wait(34s)
+    expect field(ask("watcher", "poll"), "mount") == "parked"
+  })
+}
+
+test "of clients that ask at once, just one gets control" with scenarios {
+  with_server(() => {
+    replies = simulate(only: [], () => tasks.map_index(3, i => ask("client-{i}", "control")))
+    expect replies.sorted() == ["error control_taken", "error control_taken", "ok"]
+  })
+}
+
+test "only the controller may move the telescope" with scenarios {
+  with_server(() => {
+    expect ask("a", "control") == "ok"
+    for line in ["goto 6 30", "park", "stop", "release"] {
+      expect ask("b", line) == "error not_in_control"
+    }
+
+    expect field(ask("b", "poll"), "control") == "taken"
+    close("b")
+    expect field(ask("a", "poll"), "control") == "yours"
+  })
+}
+
+test "control ends with a release, a disconnection or a silence" with scenarios {
+  with_server(() => {
+    expect ask("a", "control") == "ok"
+    expect ask("a", "release") == "ok"
+    expect ask("b", "control") == "ok"
+    close("b")
+    wait(100ms)
+    expect ask("a", "control") == "ok"
+
+    // A refused command is a sign of life too.
+    wait(29s)
+    expect ask("a", "goto 18 0") == "error below_horizon"
+    wait(29s)
+    expect ask("c", "control") == "error control_taken"
+    wait(1s)
+    expect ask("a", "park") == "error not_in_control"
+    expect ask("c", "control") == "ok"
   })
 }
 

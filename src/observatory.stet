@@ -1,21 +1,40 @@
 // The observatory and its rules. Nothing here reads a clock, so the same ticks and commands always
 // give the same night.
 import ./angle { Bearing }
-import ./sky { Site }
+import ./command { Command, Star }
+import ./mount { Mount }
+import ./sky { Pointing, Site }
 import ./ticks
+
+pub type ClientId = distinct Int
+
+// The client that's in control, and how long it has been silent.
+pub data Controller { client: ClientId, silent_ticks: Size = 0 }
+
+pub type Refusal = not_in_control | control_taken | below_horizon
 
 pub type Observatory {
   pub readonly site: Site,
   started: Moment,
+  max_silent_ticks: Size,
   elapsed_ticks: Int = 0,
   pub readonly sidereal_time: Bearing,
+  pub readonly controller: Controller? = none,
+  pub readonly mount: Mount,
 }
+  // Nobody stays in control through a longer silence than is allowed.
+  claim if @controller is some(controller) { controller.silent_ticks <= @max_silent_ticks }
 
-pub fn Observatory.new(site: Site, started: Moment) -> Observatory {
-  Observatory { site, started, sidereal_time: site.sidereal_time(started) }
+pub fn Observatory.new(site: Site, started: Moment, max_silent_ticks: Size) -> Observatory {
+  sidereal_time = site.sidereal_time(started)
+  Observatory { site, started, max_silent_ticks, sidereal_time, mount: Mount(site) }
 }
 
 pub fn Observatory.time(self) -> Moment { @started + ticks.to_duration(@elapsed_ticks) }
+
+pub fn Observatory.is_controlled_by(self, client: ClientId) -> Bool {
+  @controller is some(controller) and controller.client == client
+}
 
 // Runs the simulation until that many ticks have passed since it started.
 pub fn Observatory.advance_to(edit self, elapsed_ticks: Int) {
@@ -23,6 +42,72 @@ pub fn Observatory.advance_to(edit self, elapsed_ticks: Int) {
 }
 
 fn Observatory.tick(edit self) {
+  claim (old @mount).pier.is_clear_between(old @mount.pose, @mount.pose)
+
+  // Every tick counts toward the controller's silence, and time gives control to nobody.
+  claim if @controller is some(now) {
+    old @controller is some(was)
+      and now.client == was.client
+      and now.silent_ticks == was.silent_ticks + 1
+  }
+
   @elapsed_ticks += 1
   @sidereal_time = angle.bearing(@sidereal_time + sky.turn_per_tick)
+  @mount.tick()
+  @count_silence()
+}
+
+fn Observatory.count_silence(edit self) {
+  controller = @controller else return
+  if controller.silent_ticks == @max_silent_ticks { return @lose_control() }
+  @controller = Controller { ..controller, silent_ticks: controller.silent_ticks + 1 }
+}
+
+fn Observatory.lose_control(edit self) { @controller = none }
+
+pub fn Observatory.disconnect(edit self, client: ClientId) {
+  claim not @is_controlled_by(client)
+
+  if @is_controlled_by(client) { @lose_control() }
+}
+
+// Carries out a command. Even one that's refused shows that its client is alive, so the caller has
+// to keep the change that a failure leaves.
+pub fn Observatory.obey(edit self, client: ClientId, command: Command) fails Refusal {
+  // Only time moves the tube, and only the controller says where.
+  claim @mount.pose == old @mount.pose
+  claim if not old @is_controlled_by(client) { @mount == old @mount }
+
+  // Nobody else can take control away, or break the controller's silence for it.
+  claim if old @controller is some(was) and was.client != client { @controller == was }
+
+  if @is_controlled_by(client) {
+    @controller = Controller { client }
+  } else if command.needs_control() {
+    fail Refusal.not_in_control
+  }
+
+  match command {
+    :poll => {}
+    :control => @take_control(client)
+    :release => @lose_control()
+    :goto(star) => @go_to(star)
+    :park => @mount.park()
+    :stop => @mount.stop()
+  }
+}
+
+fn Observatory.take_control(edit self, client: ClientId) fails Refusal {
+  if @controller is some(other) and other.client != client { fail Refusal.control_taken }
+  @controller = Controller { client }
+}
+
+fn Observatory.go_to(edit self, star: Star) fails Refusal {
+  hour_angle = angle.signed(@sidereal_time - star.right_ascension)
+  pointing = Pointing { hour_angle, declination: star.declination }
+  match @site.visibility(pointing) {
+    :below_horizon => fail Refusal.below_horizon
+    :sets_after(ticks_to_set) => @mount.follow(pointing, ticks_to_set)
+    :never_sets => @mount.follow(pointing, none)
+  }
 }

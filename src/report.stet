@@ -1,15 +1,81 @@
 // Writes the lines that the server sends. Each is a word or two, and then NAME=VALUE fields.
 import time
 import ./angle
-import ./observatory { Observatory }
+import ./command { Command }
+import ./mount { Mount }
+import ./observatory { ClientId, Observatory, Refusal }
+import ./pier
+import ./ticks
 
-pub fn poll(observatory: Observatory) -> Text {
-  "ok time={time.format_ms(observatory.time())} lst={hours(observatory.sidereal_time)}"
+// Returns the reply to a command that has just been carried out.
+pub fn accepted(observatory: Observatory, client: ClientId, command: Command) -> Text {
+  match command {
+    :poll => poll(observatory, client)
+    :goto(_) | :park => "ok {forecast(observatory.mount)}"
+    :control | :release | :stop => "ok"
+  }
+}
+
+pub fn refused(refusal: Refusal) -> Text { "error {refusal.name}" }
+
+fn poll(observatory: Observatory, client: ClientId) -> Text {
+  [
+    "ok time={time.format_ms(observatory.time())}",
+    "lst={hours(observatory.sidereal_time)}",
+    "control={control(observatory, client)}",
+    "mount={activity(observatory.mount)}",
+    position(observatory),
+    forecast(observatory.mount),
+  ].join(" ")
+}
+
+fn control(observatory: Observatory, client: ClientId) -> Str {
+  if observatory.controller is none { return "free" }
+  if observatory.is_controlled_by(client) { "yours" } else { "taken" }
+}
+
+fn activity(mount: Mount) -> Str {
+  if mount.is_slewing() { return "slewing" }
+  match mount.task {
+    :follow(_) => "tracking"
+    :park | :rest => if mount.pose == pier.parked { "parked" } else { "stopped" }
+  }
+}
+
+fn position(observatory: Observatory) -> Text {
+  mount = observatory.mount
+  pointing = mount.pointing()
+  [
+    "ra={hours(observatory.sidereal_time - pointing.hour_angle)}",
+    "dec={degrees(pointing.declination)}",
+    "hour_axis={degrees(mount.pose.hour_axis)}",
+    "dec_axis={degrees(mount.pose.dec_axis)}",
+  ].join(" ")
+}
+
+// The side is the one that the mount is making for, so it goes with the times beside it.
+fn forecast(mount: Mount) -> Text {
+  side = if mount.task is :follow(target) { target.side } else { mount.side() }
+  [
+    "side={side.name}",
+    "slew_left={seconds(mount.ticks_to_arrive())}",
+    "flip_in={seconds(mount.ticks_to_flip())}",
+    "sets_in={seconds(mount.ticks_to_set())}",
+  ].join(" ")
 }
 
 // Rounds before it wraps, so that the last instant of a day is 0 and not 24.
 fn hours(bearing: Int) -> Text {
-  (angle.to_degrees(bearing) / 15.0).round_to(6).floor_mod(24.0).to_fixed(6)
+  (angle.to_degrees(angle.bearing(bearing)) / 15.0).round_to(6).floor_mod(24.0).to_fixed(6)
+}
+
+// Adding zero drops the sign of an angle that was rounded up to it.
+fn degrees(value: Int) -> Text { (angle.to_degrees(value).round_to(5) + 0.0).to_fixed(5) }
+
+fn seconds(count: Int?) -> Text {
+  ticks.to_duration(count else return "none").float_seconds().to_fixed(1)
 }
 
 expect hours(angle.turn - 1) == "0.000000"
+expect degrees(-1) == "0.00000"
+expect seconds(13) == "1.3"

@@ -1,0 +1,58 @@
+// What a client can ask for, and how it's written.
+import ./angle { Bearing, Latitude }
+
+pub data Star { right_ascension: Bearing, declination: Latitude }
+
+pub type Command = poll | control | release | goto(Star) | park | stop
+
+pub table Command.needs_control(self) -> Bool {
+  :poll or :control                      => false
+  :release or :goto(_) or :park or :stop => true
+}
+
+pub type ParseError = unknown_command | bad_arguments
+
+pub fn parse(line: [u8]) -> Command fails ParseError {
+  words = (line.utf8() else fail ParseError.unknown_command).words().list()
+  name = words.first() else fail ParseError.bad_arguments
+  arguments = words[1..]
+  command = match name {
+    "poll" => alone(:poll, arguments)
+    "control" => alone(:control, arguments)
+    "release" => alone(:release, arguments)
+    "goto" => parse_goto(arguments)
+    "park" => alone(:park, arguments)
+    "stop" => alone(:stop, arguments)
+    else => fail ParseError.unknown_command
+  }
+
+  command else fail ParseError.bad_arguments
+}
+
+fn alone(command: Command, arguments: [Str]) -> Command? {
+  if arguments.is_empty() { command } else { none }
+}
+
+fn parse_goto(arguments: [Str]) -> Command? {
+  [hours_text, degrees_text] = arguments else return none
+  hours = try parse_coordinate(hours_text)
+  if not (0.0 <= hours < 24.0) { return none }
+  :goto(Star {
+    right_ascension: angle.bearing(try angle.from_degrees(hours * 15.0)),
+    declination: try Latitude.of(try angle.from_degrees(try parse_coordinate(degrees_text))),
+  })
+}
+
+// Reads a decimal number, or one in sixtieths such as -05:23:28.1.
+fn parse_coordinate(text: Str) -> F64? {
+  [signed_whole, minutes_text, seconds_text] = text.split(':').list() else return text.to_float()
+
+  // The sign is read apart from the number, or -00:30:00 would lose it.
+  whole_text = signed_whole.strip_prefix("-") else signed_whole.trim_prefix("+")
+  whole = F64(try whole_text.parse_digits(10))
+  minutes = F64(try minutes_text.parse_digits(10))
+  seconds = try seconds_text.to_float()
+  if not (minutes < 60.0 and 0.0 <= seconds < 60.0) { return none }
+  size = whole + minutes / 60.0 + seconds / 3600.0
+  if text.starts_with("-") { -size } else { size }
+}

@@ -1,0 +1,41 @@
+import ./angle { degree }
+
+test "coordinates are decimal or in sixtieths" {
+  star = Star { right_ascension: 165 * degree / 2, declination: -degree / 2 }
+  expect parse("goto 5.5 -0.5") == :goto(star)
+  expect parse("  goto\t05:30:00.0  -00:30:00 ") == :goto(star)
+  expect parse("goto 0 +90:00:00") == :goto(Star { right_ascension: 0, declination: 90 * degree })
+}
+
+test "coordinates that aren't in the sky are refused" {
+  arguments = each(
+    "",
+    "1",
+    "1 2 3",
+    "24 0",
+    "-1 0",
+    "1 90.001",
+    "1 -91",
+    "nan 0",
+    "1 nan",
+    "1 inf",
+    "1 1e300",
+    "1:60:00 0",
+    "1:00:60 0",
+    "1:-5:00 0",
+    "1:00:-5 0",
+    "1:30 0",
+    "1 --1:00:00",
+    "1 -+1:00:00",
+  )
+  expect parse("goto {arguments}") fails :bad_arguments
+}
+
+expect parse("park now") fails :bad_arguments
+expect parse("") fails :bad_arguments
+expect parse("PARK") fails :unknown_command
+expect parse([0xff]) fails :unknown_command
+
+test "no line makes the parser panic" (first: Text, second: Text) {
+  _ = parse("{each("", "goto ", "goto 1:2:", "goto 1 1:2:")}{first} {second}") catch _ {}
+}
