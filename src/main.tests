@@ -42,7 +42,7 @@ test "the observatory's clock starts where it's told, and runs at its own speed"
 
 test "the controller slews to a star, and anyone can watch" with scenarios {
   with_server(["--silence", "5m"], () => {
-    expect field(ask("watcher", "poll"), "mount") == "parked"
+    expect ask("watcher", "poll").contains("dec=90.00000 alt=32.00000 az=0.00000")
     expect ask("a", "control") == "ok"
     expect ask("a", "goto 18 0") == "error below_horizon"
     expect ask("a", "goto 25 0") == "error bad_arguments"

@@ -1,6 +1,7 @@
 // Writes the lines that the server sends. Each is a word or two, and then NAME=VALUE fields.
 import time
 import ./angle
+import ./beam
 import ./command { Command }
 import ./mount { Mount }
 import ./observatory { ClientId, Observatory, Refusal }
@@ -45,9 +46,12 @@ fn activity(mount: Mount) -> Str {
 fn position(observatory: Observatory) -> Text {
   mount = observatory.mount
   pointing = mount.pointing()
+  direction = beam.of_pose(mount.pier, mount.pose).direction
   [
     "ra={hours(observatory.sidereal_time - pointing.hour_angle)}",
     "dec={degrees(pointing.declination)}",
+    "alt={degrees(beam.altitude(direction))}",
+    "az={azimuth(beam.azimuth(direction))}",
     "hour_axis={degrees(mount.pose.hour_axis)}",
     "dec_axis={degrees(mount.pose.dec_axis)}",
   ].join(" ")
@@ -67,6 +71,10 @@ fn forecast(mount: Mount) -> Text {
 // Rounds before it wraps, so that the last instant of a day is 0 and not 24.
 fn hours(bearing: Int) -> Text {
   (angle.to_degrees(angle.bearing(bearing)) / 15.0).round_to(6).floor_mod(24.0).to_fixed(6)
+}
+
+fn azimuth(bearing: Int) -> Text {
+  angle.to_degrees(bearing).round_to(5).floor_mod(360.0).to_fixed(5)
 }
 
 // Adding zero drops the sign of an angle that was rounded up to it.
