@@ -64,6 +64,20 @@ test "the controller slews to a star, and anyone can watch" with scenarios {
   })
 }
 
+test "the dome turns to the line of sight, and not to the star's azimuth" with scenarios {
+  with_server(["--silence", "5m"], () => {
+    expect ask("a", "control") == "ok"
+    _ = ask("a", "goto 5.5 20")
+    expect number(ask("a", "poll"), "dome_left") > 30.0
+
+    wait(1m)
+    reply = ask("a", "poll")
+    expect field(reply, "dome_left") == "0.0"
+    expect field(reply, "dome_az") == field(reply, "crossing_az")
+    expect number(reply, "az") - number(reply, "dome_az") > 30.0
+  })
+}
+
 test "of clients that ask at once, just one gets control" with scenarios {
   with_server(() => {
     replies = simulate(only: [], () => tasks.map_index(3, i => ask("client-{i}", "control")))

@@ -1,7 +1,9 @@
 // The observatory and its rules. Nothing here reads a clock, so the same ticks and commands always
 // give the same night.
 import ./angle { Bearing }
+import ./beam
 import ./command { Command, Star }
+import ./dome { Dome }
 import ./mount { Mount }
 import ./sky { Pointing, Site }
 import ./ticks
@@ -21,14 +23,24 @@ pub type Observatory {
   pub readonly sidereal_time: Bearing,
   pub readonly controller: Controller? = none,
   pub readonly mount: Mount,
+  pub readonly dome: Dome,
 }
   // Nobody stays in control through a longer silence than is allowed.
   claim if @controller is some(controller) { controller.silent_ticks <= @max_silent_ticks }
 
 pub fn Observatory.new(site: Site, started: Moment, max_silent_ticks: Size) -> Observatory {
   sidereal_time = site.sidereal_time(started)
-  Observatory { site, started, max_silent_ticks, sidereal_time, mount: Mount(site) }
+  mount = Mount(site)
+  dome = Dome.facing(slit_azimuth_for(mount))
+  Observatory { site, started, max_silent_ticks, sidereal_time, mount, dome }
 }
+
+// The dome makes for where the slew will end, and doesn't chase the tube on its way there.
+fn slit_azimuth_for(mount: Mount) -> Bearing {
+  beam.azimuth(dome.crossing(beam.of_pose(mount.pier, mount.goal())))
+}
+
+pub fn Observatory.dome_ticks_left(self) -> Int { @dome.ticks_to_face(slit_azimuth_for(@mount)) }
 
 pub fn Observatory.time(self) -> Moment { @started + ticks.to_duration(@elapsed_ticks) }
 
@@ -54,6 +66,7 @@ fn Observatory.tick(edit self) {
   @elapsed_ticks += 1
   @sidereal_time = angle.bearing(@sidereal_time + sky.turn_per_tick)
   @mount.tick()
+  @dome.turn_toward(slit_azimuth_for(@mount))
   @count_silence()
 }
 

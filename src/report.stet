@@ -3,6 +3,7 @@ import time
 import ./angle
 import ./beam
 import ./command { Command }
+import ./dome
 import ./mount { Mount }
 import ./observatory { ClientId, Observatory, Refusal }
 import ./pier
@@ -27,6 +28,7 @@ fn poll(observatory: Observatory, client: ClientId) -> Text {
     "mount={activity(observatory.mount)}",
     position(observatory),
     forecast(observatory.mount),
+    building(observatory),
   ].join(" ")
 }
 
@@ -65,6 +67,18 @@ fn forecast(mount: Mount) -> Text {
     "slew_left={seconds(mount.ticks_to_arrive())}",
     "flip_in={seconds(mount.ticks_to_flip())}",
     "sets_in={seconds(mount.ticks_to_set())}",
+  ].join(" ")
+}
+
+fn building(observatory: Observatory) -> Text {
+  sight = beam.of_pose(observatory.mount.pier, observatory.mount.pose)
+  crossing = dome.crossing(sight)
+  [
+    "dome_az={azimuth(observatory.dome.azimuth)}",
+    "dome_left={seconds(observatory.dome_ticks_left())}",
+    "crossing_az={azimuth(beam.azimuth(crossing))}",
+    "crossing_alt={degrees(beam.altitude(crossing))}",
+    "blocked={observatory.dome.blocked_share(sight, 1.0).to_fixed(3)}",
   ].join(" ")
 }
 

@@ -1,0 +1,67 @@
+// The dome, a hemisphere that turns to keep its slit in front of the telescope. The tube is off
+// center, so the slit's azimuth can be far from the star's.
+import math { pi }
+import vectors { Vec2, vec2, vec3 }
+import ./angle { Bearing, degree }
+import ./beam { Beam, Vector }
+
+// These are in meters. The slit runs from the top of the wall to a little past the zenith.
+pub const radius = 2.5
+pub const slit_width = 1.0
+const slit_overrun = 0.5
+
+// The dome turns at 4 degrees a second.
+const turn_per_tick = 4 * degree / 10
+
+pub type Dome { pub readonly azimuth: Bearing }
+
+pub fn Dome.facing(azimuth: Bearing) -> Dome { Dome { azimuth } }
+
+// Turns for one tick, the short way around.
+pub fn Dome.turn_toward(edit self, wanted: Bearing) {
+  claim angle.signed(wanted - @azimuth).abs()
+    == max(angle.signed(wanted - old @azimuth).abs() - turn_per_tick, 0)
+
+  step = angle.signed(wanted - @azimuth).clamp(-turn_per_tick, turn_per_tick)
+  @azimuth = angle.bearing(@azimuth + step)
+}
+
+pub fn Dome.ticks_to_face(self, wanted: Bearing) -> Int {
+  angle.signed(wanted - @azimuth).abs().ceil_div(turn_per_tick)
+}
+
+// Returns where the line of sight meets the dome's sphere.
+pub fn crossing(sight: Beam) -> Vector { exit_point(sight.origin, sight.direction) }
+
+// The origin is inside the sphere, so the ray leaves it exactly once.
+fn exit_point(origin: Vector, direction: Vector) -> Vector {
+  along = origin.dot(direction)
+  distance = (along * along + radius * radius - origin.length_squared()).sqrt() - along
+  origin + direction * distance
+}
+
+// Points that cover the aperture evenly, in a sunflower's spiral.
+const ray_count = 1000
+
+const ray_offsets: List<Vec2<F64>> = List.filled_by(ray_count, index => {
+  from_center = beam.aperture / 2.0 * ((F64(index) + 0.5) / F64(ray_count)).sqrt()
+  around = F64(index) * pi * (3.0 - F64(5).sqrt())
+  vec2(around.cos(), around.sin()) * from_center
+})
+
+// Returns the share of the light that the building stops, from 0 to 1. The shutter's two leaves
+// part from the slit's middle, and `opening` is the share of its width that they've uncovered.
+pub fn Dome.blocked_share(self, sight: Beam, opening: F64) -> F64 {
+  azimuth = angle.to_radians(@azimuth)
+  forward = vec3(azimuth.sin(), azimuth.cos(), 0.0)
+  sideways = vec3(azimuth.cos(), -azimuth.sin(), 0.0)
+  across = sight.direction.cross(sight.arm)
+  passing = ray_offsets.count(offset => {
+    point = exit_point(sight.origin + sight.arm * offset.x + across * offset.y, sight.direction)
+    point.z > 0.0
+      and point.dot(forward) > -slit_overrun
+      and point.dot(sideways).abs() < opening * slit_width / 2.0
+  })
+
+  F64(ray_count - passing) / F64(ray_count)
+}

@@ -1,0 +1,54 @@
+import ./pier { Pier, Pose }
+
+fn looking_north(east_of_center: F64) -> Beam {
+  Beam {
+    origin: vec3(east_of_center, 0.0, 0.7),
+    direction: vec3(0.0, 1.0, 0.0),
+    arm: vec3(1.0, 0.0, 0.0),
+  }
+}
+
+// The share of a disk of radius 1 that's beyond a chord, this far from its center.
+fn segment(distance: F64) -> F64 {
+  (distance.acos() - distance * (1.0 - distance * distance).sqrt()) / pi
+}
+
+test "the line of sight meets the dome to one side of the star's azimuth" {
+  expect (crossing(looking_north(1.44)) - vec3(1.44, 1.92, 0.7)).length() < 1e-12
+}
+
+test "the slit's edge cuts a segment off the aperture" {
+  inside_edge = F64(each(-20..=20)) / 100.0
+  blocked = Dome.facing(0).blocked_share(looking_north(0.5 - inside_edge), 1.0)
+  expect blocked.is_near(segment(inside_edge / 0.2), 0.005)
+}
+
+test "a shutter that's partly open cuts off two segments" {
+  expect Dome.facing(0).blocked_share(looking_north(0.0), 0.2).is_near(2.0 * segment(0.5), 0.005)
+}
+
+test "nothing gets through a closed shutter, the back of the dome or the wall" {
+  sight = looking_north(0.0)
+  expect Dome.facing(0).blocked_share(sight, 0.0) == 1.0
+  expect Dome.facing(180 * degree).blocked_share(sight, 1.0) == 1.0
+  expect Dome.facing(0).blocked_share(Beam { ..sight, direction: vec3(0.0, 0.8, -0.6) }, 1.0) == 1.0
+}
+
+test "a slit that faces the crossing blocks nothing, anywhere above the horizon" {
+  latitude = each(-90, -32, 0, 32, 65) * degree
+  for hour_degrees in -105..=105 by 5 {
+    for dec_degrees in -180..=180 by 5 {
+      pose = Pose { hour_axis: hour_degrees * degree, dec_axis: dec_degrees * degree }
+      sight = beam.of_pose(Pier { latitude }, pose)
+      if sight.direction.z < 0.0 { continue }
+      expect Dome.facing(beam.azimuth(crossing(sight))).blocked_share(sight, 1.0) == 0.0
+    }
+  }
+}
+
+test "the dome takes the short way, through north" {
+  var dome = Dome.facing(350 * degree)
+  expect dome.ticks_to_face(10 * degree) == 50
+  for _ in 0..25 { dome.turn_toward(10 * degree) }
+  expect dome.azimuth == 0
+}
