@@ -3,11 +3,23 @@ import ./angle { Bearing, Latitude }
 
 pub data Star { right_ascension: Bearing, declination: Latitude }
 
-pub type Command = poll | control | release | goto(Star) | park | stop
+pub type Command =
+  | poll
+  | control
+  | release
+  | goto(Star)
+  | park
+  | stop
+  | open
+  | close
+  | rain(is_raining: Bool)
 
+// Anyone may make it rain, so that a test can do it behind the controller's back.
 pub table Command.needs_control(self) -> Bool {
-  :poll or :control                      => false
-  :release or :goto(_) or :park or :stop => true
+  :poll or :control or :rain(_) => false
+  :release                      => true
+  :goto(_) or :park or :stop    => true
+  :open or :close               => true
 }
 
 pub type ParseError = unknown_command | bad_arguments
@@ -23,6 +35,9 @@ pub fn parse(line: [u8]) -> Command fails ParseError {
     "goto" => parse_goto(arguments)
     "park" => alone(:park, arguments)
     "stop" => alone(:stop, arguments)
+    "open" => alone(:open, arguments)
+    "close" => alone(:close, arguments)
+    "rain" => parse_rain(arguments)
     else => fail ParseError.unknown_command
   }
 
@@ -31,6 +46,14 @@ pub fn parse(line: [u8]) -> Command fails ParseError {
 
 fn alone(command: Command, arguments: [Str]) -> Command? {
   if arguments.is_empty() { command } else { none }
+}
+
+fn parse_rain(arguments: [Str]) -> Command? {
+  match arguments {
+    ["on"] => :rain(true)
+    ["off"] => :rain(false)
+    else => none
+  }
 }
 
 fn parse_goto(arguments: [Str]) -> Command? {

@@ -32,6 +32,7 @@ test "coordinates that aren't in the sky are refused" {
 }
 
 expect parse("park now") fails :bad_arguments
+expect parse("rain") fails :bad_arguments
 expect parse("") fails :bad_arguments
 expect parse("PARK") fails :unknown_command
 expect parse([0xff]) fails :unknown_command

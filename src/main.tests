@@ -27,6 +27,16 @@ fn number(reply: Str, name: Str) -> F64 {
   field(reply, name).to_float() else panic("{name} isn't a number in {reply}")
 }
 
+fn polled(name: Str) -> Text { field(ask("watcher", "poll"), name) }
+
+// Has the client "a" take control and open the shutter.
+fn open_up() {
+  expect ask("a", "control") == "ok"
+  expect ask("a", "open") == "ok shutter_left=20.0"
+  wait(20s)
+  expect polled("shutter") == "open"
+}
+
 test "the observatory's clock starts where it's told, and runs at its own speed" with scenarios {
   with_server(["--speed", "60"], () => {
     expect field(ask("a", "poll"), "time").starts_with("2027-01-08T06:16:")
@@ -88,7 +98,7 @@ test "of clients that ask at once, just one gets control" with scenarios {
 test "only the controller may move the telescope" with scenarios {
   with_server(() => {
     expect ask("a", "control") == "ok"
-    for line in ["goto 6 30", "park", "stop", "release"] {
+    for line in ["goto 6 30", "park", "stop", "release", "open", "close"] {
       expect ask("b", line) == "error not_in_control"
     }
 
@@ -115,6 +125,74 @@ test "control ends with a release, a disconnection or a silence" with scenarios 
     wait(1s)
     expect ask("a", "park") == "error not_in_control"
     expect ask("c", "control") == "ok"
+  })
+}
+
+test "the light comes in as the shutter opens" with scenarios {
+  with_server(() => {
+    expect ask("a", "poll").contains("closed_by=startup rain=off blocked=1.000")
+    expect ask("a", "control") == "ok"
+    _ = ask("a", "open")
+    wait(4s)
+    expect polled("shutter") == "opening"
+    expect 0.2 < number(ask("a", "poll"), "blocked") < 0.5
+    wait(16s)
+    expect polled("blocked") == "0.000"
+    expect ask("a", "close") == "ok shutter_left=20.0"
+  })
+}
+
+test "rain closes the shutter, and it stays closed until it's told to open" with scenarios {
+  with_server(["--silence", "1h"], () => {
+    open_up()
+    expect ask("weather", "rain on") == "ok"
+    expect polled("shutter") == "closing"
+    expect ask("a", "open") == "error raining"
+    expect ask("weather", "rain off") == "ok"
+    wait(2m)
+    expect ask("a", "poll").contains("shutter=closed shutter_left=0.0 closed_by=rain rain=off")
+    open_up()
+  })
+}
+
+test "a silent controller loses the shutter, however much others poll" with scenarios {
+  with_server(["--speed", each("1", "10")], () => {
+    open_up()
+    expect ask("a", "poll").starts_with("ok ")
+    wait(29s)
+    expect polled("shutter") == "open"
+    _ = write_bytes("a", "pol", 100ms)  // Part of a line doesn't count.
+    wait(1s)
+    expect polled("closed_by") == "silence"
+
+    expect field(ask("a", "l"), "control") == "free"
+    expect ask("a", "control") == "ok"
+    wait(20s)
+    expect polled("shutter") == "closed"
+  })
+}
+
+test "a controller that leaves closes the shutter at once" with scenarios {
+  with_server(() => {
+    open_up()
+    close("a")
+    wait(100ms)
+    expect polled("closed_by") == "disconnect"
+
+    wait(20s)
+    open_up()
+    expect ask("a", "release") == "ok"
+    expect polled("closed_by") == "release"
+  })
+}
+
+test "rain wins a race with an order to open" with scenarios {
+  with_server(() => {
+    expect ask("a", "control") == "ok"
+    requests = [("a", "open"), ("weather", "rain on")]
+    _ = simulate(only: [], () => tasks.map(requests, ((client, line)) => ask(client, line)))
+    wait(1s)
+    expect polled("shutter") == "closed"
   })
 }
 

@@ -5,6 +5,7 @@ import ./beam
 import ./command { Command, Star }
 import ./dome { Dome }
 import ./mount { Mount }
+import ./shutter { CloseReason, Shutter }
 import ./sky { Pointing, Site }
 import ./ticks
 
@@ -13,7 +14,7 @@ pub type ClientId = distinct Int
 // The client that's in control, and how long it has been silent.
 pub data Controller { client: ClientId, silent_ticks: Size = 0 }
 
-pub type Refusal = not_in_control | control_taken | below_horizon
+pub type Refusal = not_in_control | control_taken | below_horizon | raining
 
 pub type Observatory {
   pub readonly site: Site,
@@ -24,9 +25,21 @@ pub type Observatory {
   pub readonly controller: Controller? = none,
   pub readonly mount: Mount,
   pub readonly dome: Dome,
+  pub readonly shutter: Shutter = Shutter(),
+  pub readonly is_raining: Bool = false,
 }
   // Nobody stays in control through a longer silence than is allowed.
   claim if @controller is some(controller) { controller.silent_ticks <= @max_silent_ticks }
+
+  // The shutter is closing or closed whenever it's raining, or nobody is in control.
+  claim if @is_raining or @controller is none { not @shutter.is_told_to_open() }
+
+  // It never reopens by itself. `obey` says which command opens it.
+  claim every method except [obey] {
+    if not old @shutter.is_told_to_open() {
+      not @shutter.is_told_to_open() and @shutter.travel <= old @shutter.travel
+    }
+  }
 
 pub fn Observatory.new(site: Site, started: Moment, max_silent_ticks: Size) -> Observatory {
   sidereal_time = site.sidereal_time(started)
@@ -63,25 +76,34 @@ fn Observatory.tick(edit self) {
       and now.silent_ticks == was.silent_ticks + 1
   }
 
+  // A closing shutter gets nearer to shut with every tick.
+  claim if not old @shutter.is_told_to_open() { @shutter.travel == max(old @shutter.travel - 1, 0) }
+
   @elapsed_ticks += 1
   @sidereal_time = angle.bearing(@sidereal_time + sky.turn_per_tick)
   @mount.tick()
   @dome.turn_toward(slit_azimuth_for(@mount))
+  @shutter.tick()
   @count_silence()
 }
 
 fn Observatory.count_silence(edit self) {
   controller = @controller else return
-  if controller.silent_ticks == @max_silent_ticks { return @lose_control() }
+  if controller.silent_ticks == @max_silent_ticks { return @lose_control(:silence) }
   @controller = Controller { ..controller, silent_ticks: controller.silent_ticks + 1 }
 }
 
-fn Observatory.lose_control(edit self) { @controller = none }
+fn Observatory.lose_control(edit self, reason: CloseReason) {
+  @close_shutter(reason)
+  @controller = none
+}
+
+fn Observatory.close_shutter(edit self, reason: CloseReason) { @shutter.close(reason) }
 
 pub fn Observatory.disconnect(edit self, client: ClientId) {
   claim not @is_controlled_by(client)
 
-  if @is_controlled_by(client) { @lose_control() }
+  if @is_controlled_by(client) { @lose_control(:disconnect) }
 }
 
 // Carries out a command. Even one that's refused shows that its client is alive, so the caller has
@@ -94,6 +116,16 @@ pub fn Observatory.obey(edit self, client: ClientId, command: Command) fails Ref
   // Nobody else can take control away, or break the controller's silence for it.
   claim if old @controller is some(was) and was.client != client { @controller == was }
 
+  // The shutter opens when the controller asks in dry weather, and at no other time.
+  claim @shutter.travel == old @shutter.travel
+  claim if not old @shutter.is_told_to_open() {
+    @shutter.is_told_to_open()
+      == (command is :open and old @is_controlled_by(client) and not old @is_raining)
+  }
+
+  // The weather is what the latest `rain` said.
+  claim @is_raining == if command is :rain(is_raining) { is_raining } else { old @is_raining }
+
   if @is_controlled_by(client) {
     @controller = Controller { client }
   } else if command.needs_control() {
@@ -103,10 +135,19 @@ pub fn Observatory.obey(edit self, client: ClientId, command: Command) fails Ref
   match command {
     :poll => {}
     :control => @take_control(client)
-    :release => @lose_control()
+    :release => @lose_control(:release)
     :goto(star) => @go_to(star)
     :park => @mount.park()
     :stop => @mount.stop()
+    :open => {
+      if @is_raining { fail Refusal.raining }
+      @shutter.open()
+    }
+    :close => @close_shutter(:command)
+    :rain(is_raining) => {
+      if is_raining { @close_shutter(:rain) }
+      @is_raining = is_raining
+    }
   }
 }
 

@@ -7,6 +7,7 @@ import ./dome
 import ./mount { Mount }
 import ./observatory { ClientId, Observatory, Refusal }
 import ./pier
+import ./shutter { Shutter }
 import ./ticks
 
 // Returns the reply to a command that has just been carried out.
@@ -14,7 +15,8 @@ pub fn accepted(observatory: Observatory, client: ClientId, command: Command) ->
   match command {
     :poll => poll(observatory, client)
     :goto(_) | :park => "ok {forecast(observatory.mount)}"
-    :control | :release | :stop => "ok"
+    :open | :close => "ok shutter_left={seconds(observatory.shutter.ticks_left())}"
+    :control | :release | :stop | :rain(_) => "ok"
   }
 }
 
@@ -73,13 +75,27 @@ fn forecast(mount: Mount) -> Text {
 fn building(observatory: Observatory) -> Text {
   sight = beam.of_pose(observatory.mount.pier, observatory.mount.pose)
   crossing = dome.crossing(sight)
+  shutter = observatory.shutter
   [
     "dome_az={azimuth(observatory.dome.azimuth)}",
     "dome_left={seconds(observatory.dome_ticks_left())}",
     "crossing_az={azimuth(beam.azimuth(crossing))}",
     "crossing_alt={degrees(beam.altitude(crossing))}",
-    "blocked={observatory.dome.blocked_share(sight, 1.0).to_fixed(3)}",
+    "shutter={shutter_state(shutter)}",
+    "shutter_left={seconds(shutter.ticks_left())}",
+    "closed_by={shutter.closed_by?.name else "none"}",
+    "rain={if observatory.is_raining { "on" } else { "off" }}",
+    "blocked={observatory.dome.blocked_share(sight, shutter.opening()).to_fixed(3)}",
   ].join(" ")
+}
+
+fn shutter_state(shutter: Shutter) -> Str {
+  is_moving = shutter.ticks_left() > 0
+  if shutter.is_told_to_open() {
+    return if is_moving { "opening" } else { "open" }
+  }
+
+  if is_moving { "closing" } else { "closed" }
 }
 
 // Rounds before it wraps, so that the last instant of a day is 0 and not 24.
