@@ -1,5 +1,7 @@
 // What a client can ask for, and how it's written.
 import ./angle { Bearing, Latitude }
+import ./exposure
+import ./ticks
 
 pub data Star { right_ascension: Bearing, declination: Latitude }
 
@@ -12,6 +14,8 @@ pub type Command =
   | stop
   | open
   | close
+  | expose(exposure.Length)
+  | abort
   | rain(is_raining: Bool)
 
 // Anyone may make it rain, so that a test can do it behind the controller's back.
@@ -20,6 +24,7 @@ pub table Command.needs_control(self) -> Bool {
   :release                      => true
   :goto(_) or :park or :stop    => true
   :open or :close               => true
+  :expose(_) or :abort          => true
 }
 
 pub type ParseError = unknown_command | bad_arguments
@@ -37,6 +42,8 @@ pub fn parse(line: [u8]) -> Command fails ParseError {
     "stop" => alone(:stop, arguments)
     "open" => alone(:open, arguments)
     "close" => alone(:close, arguments)
+    "expose" => parse_expose(arguments)
+    "abort" => alone(:abort, arguments)
     "rain" => parse_rain(arguments)
     else => fail ParseError.unknown_command
   }
@@ -46,6 +53,12 @@ pub fn parse(line: [u8]) -> Command fails ParseError {
 
 fn alone(command: Command, arguments: [Str]) -> Command? {
   if arguments.is_empty() { command } else { none }
+}
+
+fn parse_expose(arguments: [Str]) -> Command? {
+  [seconds] = arguments else return none
+  duration = try Duration.from_float_seconds(try seconds.to_float())
+  :expose(try exposure.Length.of(ticks.covering(duration)))
 }
 
 fn parse_rain(arguments: [Str]) -> Command? {

@@ -31,6 +31,13 @@ test "coordinates that aren't in the sky are refused" {
   expect parse("goto {arguments}") fails :bad_arguments
 }
 
+test "an exposure's length is rounded up to a whole tick" {
+  expect parse("expose 0.3") == :expose(3)
+  expect parse("expose 0.001") == :expose(1)
+  expect parse("expose 600.01") == :expose(6001)
+  expect parse("expose {each("", "0", "-1", "-0.01", "nan", "inf", "1 2")}") fails :bad_arguments
+}
+
 expect parse("park now") fails :bad_arguments
 expect parse("rain") fails :bad_arguments
 expect parse("") fails :bad_arguments
@@ -38,5 +45,5 @@ expect parse("PARK") fails :unknown_command
 expect parse([0xff]) fails :unknown_command
 
 test "no line makes the parser panic" (first: Text, second: Text) {
-  _ = parse("{each("", "goto ", "goto 1:2:", "goto 1 1:2:")}{first} {second}") catch _ {}
+  _ = parse("{each("", "expose", "goto ", "goto 1:2:", "goto 1 1:2:")}{first} {second}") catch _ {}
 }

@@ -98,7 +98,7 @@ test "of clients that ask at once, just one gets control" with scenarios {
 test "only the controller may move the telescope" with scenarios {
   with_server(() => {
     expect ask("a", "control") == "ok"
-    for line in ["goto 6 30", "park", "stop", "release", "open", "close"] {
+    for line in ["goto 6 30", "park", "stop", "release", "open", "close", "expose 1", "abort"] {
       expect ask("b", line) == "error not_in_control"
     }
 
@@ -193,6 +193,71 @@ test "rain wins a race with an order to open" with scenarios {
     _ = simulate(only: [], () => tasks.map(requests, ((client, line)) => ask(client, line)))
     wait(1s)
     expect polled("shutter") == "closed"
+  })
+}
+
+test "an exposure waits for the mount, the shutter and the dome, and then counts down"
+    with scenarios {
+  with_server(["--silence", "5m"], () => {
+    expect ask("a", "control") == "ok"
+    expect ask("a", "expose 10") == "error not_tracking"
+    _ = ask("a", "goto 5.5 20")
+    expect ask("a", "expose 10") == "error not_tracking"
+    wait(28s)
+    expect ask("a", "expose 10") == "error shutter_not_open"
+    _ = ask("a", "open")
+    wait(20s)
+
+    // This is a short way for the tube, and a long way for the slit.
+    _ = ask("a", "goto 5.5 45")
+    wait(9s)
+    expect ask("a", "expose 10") == "error dome_turning"
+    wait(20s)
+    expect ask("a", "expose 10") == "ok exposure_left=10.0"
+    for line in ["expose 1", "goto 6 0", "park"] { expect ask("a", line) == "error exposing" }
+
+    wait(5s)
+    expect 4.0 < number(ask("a", "poll"), "exposure_left") < 5.0
+    wait(5s)
+    expect ask("a", "poll").ends_with("blocked=0.000 exposure=done exposure_left=0.0")
+  })
+}
+
+test "an exposure that would span a flip is refused, and fits once the star is sent again"
+    with scenarios {
+  with_server(["--silence", "5m", "--speed", "10"], () => {
+    open_up()
+    expect field(ask("a", "goto 6.5 32"), "side") == "west"
+    wait(10s)
+    expect ask("a", "expose 3600").starts_with("error flip_needed flip_in=26")
+
+    // The other side comes within reach 20 minutes before the meridian.
+    wait(30s)
+    expect field(ask("a", "goto 6.5 32"), "side") == "east"
+    wait(10s)
+    expect ask("a", "expose 36000").starts_with("error star_sets sets_in=28")
+    expect ask("a", "expose 3600") == "ok exposure_left=3600.0"
+  })
+}
+
+test "an exposure that's cut short says why" with scenarios {
+  (line, outcome) = each(
+    ("abort", "aborted"),
+    ("stop", "aborted"),
+    ("close", "interrupted_by_command"),
+    ("release", "interrupted_by_release"),
+    ("rain on", "interrupted_by_rain"),
+    ("poll", "interrupted_by_silence"),
+  )
+
+  with_server(() => {
+    open_up()
+    _ = ask("a", "goto 1 60")
+    wait(25s)
+    expect ask("a", "expose 600") == "ok exposure_left=600.0"
+    expect ask("a", line).starts_with("ok")
+    wait(31s)
+    expect polled("exposure") == outcome
   })
 }
 

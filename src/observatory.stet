@@ -4,6 +4,7 @@ import ./angle { Bearing }
 import ./beam
 import ./command { Command, Star }
 import ./dome { Dome }
+import ./exposure { Exposure }
 import ./mount { Mount }
 import ./shutter { CloseReason, Shutter }
 import ./sky { Pointing, Site }
@@ -14,7 +15,17 @@ pub type ClientId = distinct Int
 // The client that's in control, and how long it has been silent.
 pub data Controller { client: ClientId, silent_ticks: Size = 0 }
 
-pub type Refusal = not_in_control | control_taken | below_horizon | raining
+pub type Refusal =
+  | not_in_control
+  | control_taken
+  | below_horizon
+  | raining
+  | exposing
+  | not_tracking
+  | shutter_not_open
+  | dome_turning
+  | flip_needed
+  | star_sets
 
 pub type Observatory {
   pub readonly site: Site,
@@ -26,6 +37,7 @@ pub type Observatory {
   pub readonly mount: Mount,
   pub readonly dome: Dome,
   pub readonly shutter: Shutter = Shutter(),
+  pub readonly exposure: Exposure = :not_started,
   pub readonly is_raining: Bool = false,
 }
   // Nobody stays in control through a longer silence than is allowed.
@@ -34,7 +46,12 @@ pub type Observatory {
   // The shutter is closing or closed whenever it's raining, or nobody is in control.
   claim if @is_raining or @controller is none { not @shutter.is_told_to_open() }
 
-  // It never reopens by itself. `obey` says which command opens it.
+  // A running exposure has an open shutter, and a star that can be tracked until its end.
+  claim if @exposure is :running(ticks_left) {
+    @shutter.is_open() and @mount.is_tracking() and @mount.can_track_for(ticks_left)
+  }
+
+  // The shutter never reopens by itself. `obey` says which command opens it.
   claim every method except [obey] {
     if not old @shutter.is_told_to_open() {
       not @shutter.is_told_to_open() and @shutter.travel <= old @shutter.travel
@@ -79,8 +96,16 @@ fn Observatory.tick(edit self) {
   // A closing shutter gets nearer to shut with every tick.
   claim if not old @shutter.is_told_to_open() { @shutter.travel == max(old @shutter.travel - 1, 0) }
 
+  // No flip or slew ever disturbs an exposure, and only the controller's silence cuts one short.
+  claim if old @exposure is :running(ticks_left) {
+    @mount.pose.hour_axis == old @mount.pose.hour_axis + sky.turn_per_tick
+      and @mount.pose.dec_axis == old @mount.pose.dec_axis
+      and (@exposure.ticks_left() == ticks_left - 1 or @controller is none)
+  }
+
   @elapsed_ticks += 1
   @sidereal_time = angle.bearing(@sidereal_time + sky.turn_per_tick)
+  @exposure = @exposure.after_tick()
   @mount.tick()
   @dome.turn_toward(slit_azimuth_for(@mount))
   @shutter.tick()
@@ -98,7 +123,10 @@ fn Observatory.lose_control(edit self, reason: CloseReason) {
   @controller = none
 }
 
-fn Observatory.close_shutter(edit self, reason: CloseReason) { @shutter.close(reason) }
+fn Observatory.close_shutter(edit self, reason: CloseReason) {
+  if @exposure.is_running() { @exposure = :interrupted(reason) }
+  @shutter.close(reason)
+}
 
 pub fn Observatory.disconnect(edit self, client: ClientId) {
   claim not @is_controlled_by(client)
@@ -123,6 +151,14 @@ pub fn Observatory.obey(edit self, client: ClientId, command: Command) fails Ref
       == (command is :open and old @is_controlled_by(client) and not old @is_raining)
   }
 
+  // An exposure starts exactly when everything's ready, and it would end before a flip or the
+  // horizon.
+  claim if command is :expose(length) {
+    succeeds
+        == (old @is_controlled_by(client) and old @is_ready() and old @mount.can_track_for(length))
+      and @exposure == if succeeds { :running(length) } else { old @exposure }
+  }
+
   // The weather is what the latest `rain` said.
   claim @is_raining == if command is :rain(is_raining) { is_raining } else { old @is_raining }
 
@@ -137,8 +173,19 @@ pub fn Observatory.obey(edit self, client: ClientId, command: Command) fails Ref
     :control => @take_control(client)
     :release => @lose_control(:release)
     :goto(star) => @go_to(star)
-    :park => @mount.park()
-    :stop => @mount.stop()
+    :park => {
+      if @exposure.is_running() { fail Refusal.exposing }
+      @mount.park()
+    }
+    :stop => {
+      @abort_exposure()
+      @mount.stop()
+    }
+    :expose(length) => {
+      if @exposure_refusal(length) is some(refusal) { fail refusal }
+      @exposure = :running(length)
+    }
+    :abort => @abort_exposure()
     :open => {
       if @is_raining { fail Refusal.raining }
       @shutter.open()
@@ -157,6 +204,7 @@ fn Observatory.take_control(edit self, client: ClientId) fails Refusal {
 }
 
 fn Observatory.go_to(edit self, star: Star) fails Refusal {
+  if @exposure.is_running() { fail Refusal.exposing }
   hour_angle = angle.signed(@sidereal_time - star.right_ascension)
   pointing = Pointing { hour_angle, declination: star.declination }
   match @site.visibility(pointing) {
@@ -164,4 +212,25 @@ fn Observatory.go_to(edit self, star: Star) fails Refusal {
     :sets_after(ticks_to_set) => @mount.follow(pointing, ticks_to_set)
     :never_sets => @mount.follow(pointing, none)
   }
+}
+
+spec fn Observatory.is_ready(self) -> Bool {
+  not @exposure.is_running()
+    and @mount.is_tracking()
+    and @shutter.is_open()
+    and @dome_ticks_left() == 0
+}
+
+fn Observatory.exposure_refusal(self, length: exposure.Length) -> Refusal? {
+  if @exposure.is_running() { return :exposing }
+  if not @mount.is_tracking() { return :not_tracking }
+  if not @shutter.is_open() { return :shutter_not_open }
+  if @dome_ticks_left() > 0 { return :dome_turning }
+  if @mount.ticks_to_flip() is some(available) and length > available { return :flip_needed }
+  if @mount.ticks_to_set() is some(available) and length > available { return :star_sets }
+  none
+}
+
+fn Observatory.abort_exposure(edit self) {
+  if @exposure.is_running() { @exposure = :aborted }
 }

@@ -4,6 +4,7 @@ import ./angle
 import ./beam
 import ./command { Command }
 import ./dome
+import ./exposure { Exposure }
 import ./mount { Mount }
 import ./observatory { ClientId, Observatory, Refusal }
 import ./pier
@@ -16,11 +17,19 @@ pub fn accepted(observatory: Observatory, client: ClientId, command: Command) ->
     :poll => poll(observatory, client)
     :goto(_) | :park => "ok {forecast(observatory.mount)}"
     :open | :close => "ok shutter_left={seconds(observatory.shutter.ticks_left())}"
-    :control | :release | :stop | :rain(_) => "ok"
+    :expose(length) => "ok exposure_left={seconds(length)}"
+    :control | :release | :stop | :abort | :rain(_) => "ok"
   }
 }
 
-pub fn refused(refusal: Refusal) -> Text { "error {refusal.name}" }
+// An exposure that's too long is told how long it could have been.
+pub fn refused(observatory: Observatory, refusal: Refusal) -> Text {
+  match refusal {
+    :flip_needed => "error flip_needed flip_in={seconds(observatory.mount.ticks_to_flip())}"
+    :star_sets => "error star_sets sets_in={seconds(observatory.mount.ticks_to_set())}"
+    else => "error {refusal.name}"
+  }
+}
 
 fn poll(observatory: Observatory, client: ClientId) -> Text {
   [
@@ -31,6 +40,8 @@ fn poll(observatory: Observatory, client: ClientId) -> Text {
     position(observatory),
     forecast(observatory.mount),
     building(observatory),
+    "exposure={exposure_state(observatory.exposure)}",
+    "exposure_left={seconds(observatory.exposure.ticks_left())}",
   ].join(" ")
 }
 
@@ -96,6 +107,16 @@ fn shutter_state(shutter: Shutter) -> Str {
   }
 
   if is_moving { "closing" } else { "closed" }
+}
+
+fn exposure_state(exposure: Exposure) -> Text {
+  match exposure {
+    :not_started => "none"
+    :running(_) => "running"
+    :done => "done"
+    :aborted => "aborted"
+    :interrupted(reason) => "interrupted_by_{reason.name}"
+  }
 }
 
 // Rounds before it wraps, so that the last instant of a day is 0 and not 24.

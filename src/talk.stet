@@ -38,7 +38,7 @@ pub fn handle_connection(edit connection: listener.Connection) {
 
 fn answer(client: ClientId, request: Command) -> Text {
   state.at_present(observatory => {
-    observatory.obey(client, request) catch refusal { return report.refused(refusal) }
+    observatory.obey(client, request) catch refusal { return report.refused(observatory, refusal) }
     report.accepted(observatory, client, request)
   })
 }

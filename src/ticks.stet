@@ -4,6 +4,9 @@ pub const tick: Duration = 100ms
 
 pub fn to_duration(ticks: Int) -> Duration { tick * ticks }
 
+// Rounds up, so that an exposure is never shorter than was asked.
+pub fn covering(duration: Duration) -> Int { duration.micros().ceil_div(tick.micros()) }
+
 // How many times faster than real time the observatory runs. The limit leaves a core mostly idle.
 pub type Speed = Int where 1 <= it <= 1000
 
