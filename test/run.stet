@@ -1,20 +1,70 @@
-// A check of the built server, for what a simulation can't show: real sockets, speed and memory.
+// A check of the built server, for what a simulation can't show: real sockets, a real clock and
+// load. It runs at the highest speed, where an hour takes 3.6 seconds.
 import exec
 import net
 import settings
+import tasks
 import unix
+
+// Sends `count` copies of a command without waiting, and returns the replies.
+fn ask(client: net.Conn, line: Str, count: Int = 1) -> Text {
+  client.add("{line}\n".repeat(count).bytes)
+  var replies = ""
+  while replies.count("\n") < count {
+    replies.add((client.next() else panic("the server hung up")).utf8_lossy())
+  }
+
+  replies
+}
+
+// Repeats a command until its reply has `wanted` in it.
+fn ask_until(client: net.Conn, line: Str, wanted: Str) {
+  deadline = Clock.monotonic() + 30s
+  while not ask(client, line).contains(wanted) {
+    if Clock.monotonic() > deadline { panic("{line} never gave {wanted}") }
+    _ = tasks.sleep(10ms)
+  }
+}
+
+fn observe_through_a_flip(port: net.Port) {
+  client = net.connect("127.0.0.1", port)
+  ask_until(client, "control", "ok")
+  ask_until(client, "open", "ok")
+
+  // This star never sets, and is 2.5 hours short of the meridian when the server starts.
+  ask_until(client, "goto 8.5 60", "side=west")
+  ask_until(client, "expose 14400", "error flip_needed")
+  ask_until(client, "poll", "side=east slew_left=0.0")
+  ask_until(client, "expose 600", "ok")
+  ask_until(client, "poll", "blocked=0.000 exposure=done")
+  ask_until(client, "poll", "mount=tracking ra=8.500000 dec=60.00000")
+}
+
+fn poll_in_a_crowd(port: net.Port) {
+  _ = tasks.map_index(200, _ => {
+    replies = ask(net.connect("127.0.0.1", port), "poll{" ".repeat(250)}", 50)
+    if replies.count("ok time=") != 50 { panic("a poll went wrong") }
+  })
+}
 
 fn main() {
   program = Env.get("PROGRAM") else panic("PROGRAM isn't set")
   port = settings.port("PORT") else panic("PORT isn't set")
-  command = exec.any_program(program, ["--listen", "127.0.0.1:{port}"])
+  command = exec.any_program(program, [
+    "--listen",
+    "127.0.0.1:{port}",
+    "--start",
+    "2027-01-08T06:16:00Z",
+    "--speed",
+    "1000",
+  ])
   :started(server) = exec.start(command, exec.Start { output: :pipe, error: :inherit })
     else panic("the server didn't start")
   if Exec.stream(server, :output)?.next() is none { panic("the server didn't start") }
 
-  client = net.connect("127.0.0.1", port)
-  client.add("poll\n".bytes)
-  if not (client.next() else []).starts_with("ok time=") { panic("no answer to a poll") }
+  observe_through_a_flip(port)  // Its client hangs up at the end.
+  ask_until(net.connect("127.0.0.1", port), "poll", "closed shutter_left=0.0 closed_by=disconnect")
+  poll_in_a_crowd(port)
 
   // On Windows, :term is a kill.
   stopped = exec.stop(server, :term, 10s)

@@ -1,0 +1,139 @@
+import vectors { vec3 }
+import ./angle { Latitude, degree }
+
+const owner: ClientId = ClientId(1)
+const stranger: ClientId = ClientId(2)
+const hour = 36_000  // in ticks
+
+fn opened_at(latitude: Latitude, max_silent_ticks: Size = 100 * hour) -> Observatory {
+  var observatory = Observatory(Site { latitude, longitude: 0 }, Moment.epoch(), max_silent_ticks)
+  observatory.obey(owner, :control)
+  observatory.obey(owner, :open)
+  observatory
+}
+
+fn Observatory.run(edit self, count: Int) { @advance_to(@elapsed_ticks + count) }
+
+fn Observatory.star_at(self, hour_angle: Int, declination: Latitude) -> Star {
+  Star { right_ascension: angle.bearing(@sidereal_time - hour_angle), declination }
+}
+
+fn Observatory.settle_on(edit self, star: Star) {
+  @obey(owner, :goto(star))
+  @run(1300)
+}
+
+fn Observatory.sight(self) -> beam.Beam { beam.of_pose(@mount.pier, @mount.pose) }
+
+fn Observatory.blocked(self) -> F64 { @dome.blocked_share(@sight(), @shutter.opening()) }
+
+fn Observatory.is_on(self, star: Star) -> Bool {
+  @star_at(@mount.pointing().hour_angle, @mount.pointing().declination) == star
+}
+
+test "the longest exposure that's accepted ends on the tick before the flip" {
+  var observatory = opened_at(32 * degree)
+  observatory.settle_on(observatory.star_at(-6 * degree, 32 * degree))
+  longest = observatory.mount.ticks_to_flip() else panic("it has to flip")
+  expect observatory.obey(owner, :expose(longest + 1)) fails :flip_needed
+
+  observatory.obey(owner, :expose(longest))
+  observatory.run(longest)
+  expect observatory.exposure == :done and observatory.mount.is_tracking()
+  expect observatory.obey(owner, :expose(1)) fails :flip_needed
+  observatory.run(1)
+  expect observatory.mount.is_slewing()
+}
+
+test "a whole night has one flip, keeps the light clear, and ends at the horizon" {
+  set_time_limit(120s)
+  (latitude, declination) = each((32, 32), (32, -20), (-30, -50), (0, 10))
+  var observatory = opened_at(latitude * degree), flips = 0
+  star = observatory.star_at(-60 * degree, declination * degree)
+  observatory.settle_on(star)
+  while observatory.mount.task is :follow(_) {
+    if observatory.mount.is_slewing() {
+      flips += 1
+      observatory.run(1300)
+    }
+
+    expect observatory.is_on(star) and observatory.blocked() == 0.0
+    observatory.run(300)
+  }
+
+  expect flips == 1
+  expect beam.altitude(observatory.sight().direction).abs() < degree / 1000
+}
+
+// Returns the place in the sky that's seen through the very top of the dome, by homing in on it.
+fn through_the_top(site: Site) -> Pointing {
+  latitude = angle.to_radians(site.latitude)
+  var mount = Mount(site), star = Pointing { hour_angle: 30 * degree, declination: site.latitude }
+  for _ in 0..40 {
+    mount.follow(star, none)
+    way = vec3(0.0, 0.0, dome.radius) - beam.of_pose(mount.pier, mount.goal()).origin
+    to_pole = way.y * latitude.cos() + way.z * latitude.sin()
+    to_meridian = way.z * latitude.cos() - way.y * latitude.sin()
+    star = Pointing {
+      hour_angle: angle.from_radians((-way.x).atan2(to_meridian)),
+      declination: angle.from_radians((to_pole / way.length()).asin()),
+    }
+  }
+
+  star
+}
+
+test "no light is lost at the top of the dome, where the slit can't turn fast enough" {
+  var observatory = opened_at(32 * degree), most_behind = 0
+  top = through_the_top(observatory.site)
+  observatory.settle_on(observatory.star_at(top.hour_angle - degree, top.declination))
+  observatory.obey(owner, :expose(2400))
+  for _ in 0..2400 {
+    observatory.run(1)
+    most_behind = max(most_behind, observatory.dome_ticks_left())
+    expect observatory.blocked() == 0.0
+  }
+
+  expect most_behind > 400
+}
+
+type Step =
+  | pass(seconds: u8)
+  | point(hour_degrees: i8, declination: Latitude)
+  | expose(minutes: u8)
+  | reopen
+  | send(is_owner: Bool, command: Command)
+  | hang_up(is_owner: Bool)
+
+fn Observatory.take_step(edit self, step: Step) {
+  match step {
+    :pass(seconds) => @run(10 * Int(seconds))
+    :point(hour_degrees, declination) => {
+      @settle_on(@star_at(Int(hour_degrees) * degree, declination))
+    }
+    :expose(minutes) => @obey(owner, :expose(600 * Int(minutes) + 1))
+    :reopen => {
+      @obey(owner, :control)
+      @obey(owner, :open)
+    }
+    :send(is_owner, command) => @obey(if is_owner { owner } else { stranger }, command)
+    :hang_up(is_owner) => @disconnect(if is_owner { owner } else { stranger })
+  }
+}
+
+test "whatever clients do, an exposure sees the sky and the dome ends up shut" (
+  latitude: Latitude,
+  steps: List<Step>,
+) {
+  set_time_limit(120s)
+  var observatory = opened_at(latitude, max_silent_ticks: 3000)
+  for step in steps {
+    observatory.take_step(step) catch _ {}  // A refusal is fine.
+    if observatory.exposure.is_running() {
+      expect observatory.blocked() == 0.0 and observatory.sight().direction.z > -1e-6
+    }
+  }
+
+  observatory.run(3001 + 200)
+  expect observatory.blocked() == 1.0 and not observatory.exposure.is_running()
+}
