@@ -93,6 +93,11 @@ fn Observatory.tick(edit self) {
       and now.silent_ticks == was.silent_ticks + 1
   }
 
+  // A controller isn't dropped before its time is up.
+  claim if old @controller is some(was) and was.silent_ticks < old @max_silent_ticks {
+    @controller is not none
+  }
+
   // A closing shutter gets nearer to shut with every tick.
   claim if not old @shutter.is_told_to_open() { @shutter.travel == max(old @shutter.travel - 1, 0) }
 
