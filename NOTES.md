@@ -12,3 +12,16 @@
 4. The shutter never reopens by itself. Only the controlling client opens it, and only when it's dry.
 5. Once the dome has caught up, its slit stays in front of the telescope, and none of the light is blocked.
 6. Only one client is in control at a time, and nobody else can move the telescope.
+
+## Other rules that a user would notice
+- Time moves in ticks of 0.1 s of the observatory's time. An exposure's length is rounded up to a whole tick.
+- Once it has started, the observatory's clock ignores changes to the machine's date.
+- Coordinates are of the date. There's no precession, nutation or refraction, and no Sun.
+- The horizon is at 0°. Tracking stops when the star sets, though a slew may pass below the horizon.
+- A side is named for where the tube is at the upper meridian. So a star that passes below the pole flips from `east` to `west`.
+- During a slew, the dome turns straight to where it will be needed, so light may be blocked on the way.
+- Any well-formed command from the controller breaks its silence, even one that's refused. A malformed or unfinished line doesn't.
+- A blank line gets `bad_arguments`, and the connection stays open.
+- A connection that sends nothing for a minute longer than the silence limit is closed.
+- `closed_by` keeps the first reason, if a second comes before the shutter is opened again.
+- An exposure that's cut short never resumes. There are no dark frames, since an exposure needs an open shutter.

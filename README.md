@@ -1,3 +1,97 @@
 # Telescope and Dome
 
-A simulated observatory, for testing observing software in daylight.
+A simulated observatory, for testing observing software in daylight. Clients send coordinates and exposure lengths over TCP. The server chooses a side of the pier, predicts and makes flips, and keeps the dome's slit in front of the off-center tube. Rain or a silent controller closes the shutter.
+
+## Running it
+    stet build
+    tmp/main --listen 127.0.0.1:9000 --start 2027-01-08T06:16:00Z --silence 10m
+
+| Option | Default | Meaning |
+|-|-|-|
+| `--latitude`, `--longitude` | 32, -111.6 | The site, in degrees north and east |
+| `--start` | now | The observatory's time at startup |
+| `--speed` | 1 | How many times faster than real time it runs, up to 1000 |
+| `--silence` | 30s | How long the controller may be silent, in real time |
+
+There's no sign-in, so listen only where you trust everyone. Nothing is saved: each run starts parked, with the shutter closed.
+
+Connect with any line client, such as `nc 127.0.0.1 9000`. Your times will differ a little.
+
+    control
+    ok
+    open
+    ok shutter_left=20.0
+    goto 06:30:00 +32:00:00
+    ok side=west slew_left=27.6 flip_in=2996.8 sets_in=28842.0
+
+A minute later, the telescope and the dome are in place:
+
+    expose 3600
+    error flip_needed flip_in=2936.8
+    expose 600
+    ok exposure_left=600.0
+    rain on
+    ok
+    open
+    error raining
+
+## The protocol
+Send one command on a line of up to 256 bytes, and get one line back: `ok` or `error CODE`, and then any `NAME=VALUE` fields. A command returns at once, so poll to see it finish.
+
+| Command | What it does | Refusals |
+|-|-|-|
+| `poll` | Reports the fields below | |
+| `rain on`, `rain off` | Sets the weather | |
+| `control` | Makes this connection the controller | `control_taken` |
+| `release` | Gives up control, and closes the shutter | |
+| `goto RA DEC` | Slews to a star and tracks it. RA is in hours and DEC in degrees, as `5.5` or `05:30:00` | `exposing`, `below_horizon` |
+| `park` | Points at the pole, with the counterweight down | `exposing` |
+| `stop` | Halts the mount, and aborts any exposure | |
+| `open` | Opens the shutter | `raining` |
+| `close` | Closes the shutter, which interrupts any exposure | |
+| `expose SECONDS` | Starts an exposure | `exposing`, `not_tracking`, `shutter_not_open`, `dome_turning`, `flip_needed`, `star_sets` |
+| `abort` | Aborts any exposure | |
+
+Anyone may send the first three, and the rest are refused with `not_in_control` unless the controller sends them. A command that's written wrongly gets `bad_arguments`. After `unknown_command`, `line_too_long` or `server_full`, the server hangs up.
+
+The controller has to send a command, such as `poll`, within each `--silence`. If it doesn't, or it disconnects, it loses control and the shutter closes. After that or after rain, the shutter stays closed until a controller sends `open`.
+
+A poll's angles are in degrees, with azimuth from north through east. Its durations are in the observatory's seconds.
+
+| Fields | Meaning |
+|-|-|
+| `time`, `lst` | UTC, and the local sidereal time in hours |
+| `control` | `free`, `yours` or `taken` |
+| `mount` | `parked`, `stopped`, `slewing` (which includes a flip) or `tracking` |
+| `ra`, `dec`, `alt`, `az` | Where the tube points now, with `ra` in hours |
+| `hour_axis`, `dec_axis` | The mount's axes, which are both 0 when it's parked |
+| `side` | `east` or `west`: the side of the pier that it's on or making for |
+| `slew_left`, `flip_in`, `sets_in` | The time until it arrives, flips, and loses the star to the horizon. The last two may be `none` |
+| `dome_az`, `dome_left` | Where the slit faces, and the time until it's in place |
+| `crossing_az`, `crossing_alt` | Where the line of sight meets the dome, seen from the dome's center |
+| `shutter`, `shutter_left` | `closed`, `opening`, `open` or `closing`, and the time until it stops |
+| `closed_by` | `startup`, `command`, `rain`, `silence`, `release`, `disconnect` or `none` |
+| `rain` | `on` or `off` |
+| `blocked` | The share of the light that the dome and shutter stop, from 0 to 1 |
+| `exposure`, `exposure_left` | `none`, `running`, `done`, `aborted` or `interrupted_by_` and a `closed_by` reason, and its time left |
+
+## The observatory
+- **The mount** is a German equatorial, whose axes slew at 3°/s. They cross 0.2 m east of the dome's center, 0.3 m south and 0.4 m up. The tube hangs 0.6 m from there, and has a 0.4 m aperture.
+- **The keep-out zone** is wherever the hour axis is more than 105° from counterweight-down. It begins at 95° if the declination axis is within 30° of where it would stand the tube vertically on the meridian. So a star can be tracked for an hour past the meridian, or for 20 minutes if it passes within 30° of the zenith.
+- **The side** is whichever can track for longer. The mount flips by itself at the zone's edge. To flip early, send the same `goto` again, which changes sides once the star is within that same hour or 20 minutes of the meridian.
+- **The dome** is a hemisphere of radius 2.5 m that turns at 4°/s. Its slit is 1 m wide, and runs 0.5 m past the zenith. The shutter's leaves part sideways in 20 s.
+
+## What's proved, and what's tested
+Proved, for any commands from any clients:
+- The tube never enters the keep-out zone, even partway through a step of a slew or a flip.
+- Of the sides that the zone allows, the mount picks the one whose hour axis starts further back.
+- An exposure starts exactly when the controller asks with everything ready, and it would end before the zone's edge and the star's predicted setting. While it runs, the shutter is open and the mount does nothing but track.
+- The shutter is closing or closed whenever it's raining or nobody is in control. A controller is dropped when its silence passes the limit.
+- A shutter that's closing or closed opens only when the controller sends `open` in dry weather.
+- Only the controller can redirect the mount, and nobody can take control from it.
+
+Only tested:
+- The trigonometry: sidereal time, setting times, the line of sight, and the share of light blocked (to about 0.005).
+- That the zone keeps a solid tube 5 cm clear of a solid pier, and that a dome that has caught up blocks no light.
+- That every slew and flip ends on its star, when it was predicted to.
+- Parsing, the replies' text, noticing a disconnection, and keeping step with the real clock.
