@@ -37,6 +37,13 @@ fn open_up() {
   expect polled("shutter") == "open"
 }
 
+fn start_exposing() {
+  open_up()
+  _ = ask("a", "goto 1 60")
+  wait(25s)
+  expect ask("a", "expose 600") == "ok exposure_left=600.0"
+}
+
 test "the observatory's clock starts where it's told, and runs at its own speed" with scenarios {
   with_server(["--speed", "60"], () => {
     expect field(ask("a", "poll"), "time").starts_with("2027-01-08T06:16:")
@@ -105,6 +112,24 @@ test "only the controller may move the telescope" with scenarios {
     expect field(ask("b", "poll"), "control") == "taken"
     close("b")
     expect field(ask("a", "poll"), "control") == "yours"
+  })
+}
+
+test "watchers that come and go at once don't disturb an exposure" with scenarios {
+  with_server(["--silence", "5m"], () => {
+    start_exposing()
+    lines = [
+      "poll", "control", "release", "stop", "abort", "close", "rain off", "park now", "hello",
+    ]
+    _ = simulate(only: [], () => tasks.map_index(lines.size, i => {
+      _ = ask("watcher-{i}", lines[i])
+      close("watcher-{i}")
+    }))
+
+    wait(1s)
+    reply = ask("a", "poll")
+    expect reply.contains("control=yours mount=tracking ra=1.000000 dec=60.00000")
+    expect reply.contains("closed_by=none rain=off blocked=0.000 exposure=running")
   })
 }
 
@@ -251,10 +276,7 @@ test "an exposure that's cut short says why" with scenarios {
   )
 
   with_server(() => {
-    open_up()
-    _ = ask("a", "goto 1 60")
-    wait(25s)
-    expect ask("a", "expose 600") == "ok exposure_left=600.0"
+    start_exposing()
     expect ask("a", line).starts_with("ok")
     wait(31s)
     expect polled("exposure") == outcome

@@ -75,6 +75,8 @@ pub fn Observatory.dome_ticks_left(self) -> Int { @dome.ticks_to_face(slit_azimu
 pub fn Observatory.time(self) -> Moment { @started + ticks.to_duration(@elapsed_ticks) }
 
 pub fn Observatory.is_controlled_by(self, client: ClientId) -> Bool {
+  claim result == (@controller?.client == client)
+
   @controller is some(controller) and controller.client == client
 }
 
@@ -134,7 +136,12 @@ fn Observatory.close_shutter(edit self, reason: CloseReason) {
 }
 
 pub fn Observatory.disconnect(edit self, client: ClientId) {
-  claim not @is_controlled_by(client)
+  // A watcher's leaving changes nothing.
+  claim if not old @is_controlled_by(client) { self == old self }
+
+  // The controller's leaving frees control, and so closes the shutter, but the mount carries on.
+  claim if old @is_controlled_by(client) { @controller is none }
+  claim @mount == old @mount and @dome == old @dome and @is_raining == old @is_raining
 
   if @is_controlled_by(client) { @lose_control(:disconnect) }
 }
@@ -142,8 +149,23 @@ pub fn Observatory.disconnect(edit self, client: ClientId) {
 // Carries out a command. Even one that's refused shows that its client is alive, so the caller has
 // to keep the change that a failure leaves.
 pub fn Observatory.obey(edit self, client: ClientId, command: Command) fails Refusal {
-  // Only time moves the tube, and only the controller says where.
-  claim @mount.pose == old @mount.pose
+  // A watcher can make it rain, and take control while it's free. Nothing else that it sends has
+  // any effect.
+  claim if not old @is_controlled_by(client) {
+    match command {
+      :poll => succeeds and self == old self
+      :rain(true) => succeeds and @controller == old @controller
+      :rain(false) => succeeds and self == Observatory { ..old self, is_raining: false }
+      :control if old @controller is none => {
+        succeeds and self == Observatory { ..old self, controller: Controller { client } }
+      }
+      :control => fails :control_taken and self == old self
+      else => fails :not_in_control and self == old self
+    }
+  }
+
+  // Only time moves the tube and the dome, and only the controller says where.
+  claim @mount.pose == old @mount.pose and @dome == old @dome
   claim if not old @is_controlled_by(client) { @mount == old @mount }
 
   // Nobody else can take control away, or break the controller's silence for it.
