@@ -58,6 +58,15 @@ pub type Observatory {
     }
   }
 
+  // The settings never change, and no client can move the clock.
+  claim every method {
+    @site == old @site and @started == old @started and @max_silent_ticks == old @max_silent_ticks
+  }
+
+  claim every method except [tick, advance_to] {
+    @elapsed_ticks == old @elapsed_ticks and @sidereal_time == old @sidereal_time
+  }
+
 pub fn Observatory.new(site: Site, started: Moment, max_silent_ticks: Size) -> Observatory {
   sidereal_time = site.sidereal_time(started)
   mount = Mount(site)
@@ -171,6 +180,26 @@ pub fn Observatory.obey(edit self, client: ClientId, command: Command) fails Ref
   // Nobody else can take control away, or break the controller's silence for it.
   claim if old @controller is some(was) and was.client != client { @controller == was }
 
+  // Every command from the controller breaks its silence, and only `release` gives up control.
+  claim if old @is_controlled_by(client) {
+    if command is :release {
+      @controller is none
+    } else {
+      @controller == Controller { client, silent_ticks: 0 }
+    }
+  }
+
+  // The controller is refused only for cause, and a refusal changes nothing but its silence.
+  claim if old @is_controlled_by(client) { succeeds == (old self).can_carry_out(command) }
+  claim if fails { self == Observatory { ..old self, controller: @controller } }
+
+  // A command that's accepted does its job, and leaves the other parts alone.
+  claim if succeeds {
+    mount_obeyed(command, old @mount, @mount)
+      and shutter_obeyed(command, old @shutter, @shutter)
+      and camera_obeyed(command, old @exposure, @exposure)
+  }
+
   // The shutter opens when the controller asks in dry weather, and at no other time.
   claim @shutter.travel == old @shutter.travel
   claim if not old @shutter.is_told_to_open() {
@@ -238,6 +267,51 @@ fn Observatory.go_to(edit self, star: Star) fails Refusal {
     :below_horizon => fail Refusal.below_horizon
     :sets_after(ticks_to_set) => @mount.follow(pointing, ticks_to_set)
     :never_sets => @mount.follow(pointing, none)
+  }
+}
+
+spec fn Observatory.can_carry_out(self, command: Command) -> Bool {
+  match command {
+    :goto(star) => not @exposure.is_running() and @visibility_of(star) is not :below_horizon
+    :park => not @exposure.is_running()
+    :open => not @is_raining
+    :expose(length) => @is_ready() and @mount.can_track_for(length)
+    :poll | :control | :release | :stop | :close | :abort | :rain(_) => true
+  }
+}
+
+spec fn Observatory.visibility_of(self, star: Star) -> sky.Visibility {
+  hour_angle = angle.signed(@sidereal_time - star.right_ascension)
+  @site.visibility(Pointing { hour_angle, declination: star.declination })
+}
+
+spec fn mount_obeyed(command: Command, was: Mount, now: Mount) -> Bool {
+  match command {
+    :goto(_) => now.task is :follow(_)
+    :park => now.task is :park
+    :stop => now.task is :rest
+    else => now == was
+  }
+}
+
+spec fn shutter_obeyed(command: Command, was: Shutter, now: Shutter) -> Bool {
+  if command is :open { return now.closed_by is none }
+  now.closed_by == (was.closed_by else reason_to_close(command))
+}
+
+spec fn camera_obeyed(command: Command, was: Exposure, now: Exposure) -> Bool {
+  if command is :expose(length) { return now == :running(length) }
+  if was is not :running(_) { return now == was }
+  if reason_to_close(command) is some(reason) { return now == :interrupted(reason) }
+  if command is :abort | :stop { now is :aborted } else { now == was }
+}
+
+spec fn reason_to_close(command: Command) -> CloseReason? {
+  match command {
+    :close => CloseReason.command
+    :release => CloseReason.release
+    :rain(true) => CloseReason.rain
+    else => none
   }
 }
 
