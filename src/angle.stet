@@ -19,6 +19,8 @@ pub fn bearing(angle: Int) -> Bearing { angle.floor_mod(turn) }
 
 // Returns the same direction, measured the short way around.
 pub fn signed(angle: Int) -> Signed {
+  claim (result - angle).floor_mod(turn) == 0
+
   around = bearing(angle)
   if around < half_turn { around } else { around - turn }
 }

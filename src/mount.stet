@@ -23,6 +23,11 @@ pub type Mount {
 }
   claim @pier.allows(@pose) and @pier.allows(@goal())
 
+  // A target's pose is on the side that it names.
+  claim if @task is :follow(target) {
+    if target.side is :east { target.pose.dec_axis >= 0 } else { target.pose.dec_axis <= 0 }
+  }
+
   // No move takes the tube through the keep-out zone.
   claim every method {
     @pier == old @pier and @pier.is_clear_between(old @pose, @pose)
@@ -43,11 +48,28 @@ fn goal_of(task: Task, pose: Pose) -> Pose {
 
 pub fn Mount.is_slewing(self) -> Bool { @pose != @goal() }
 
-pub fn Mount.is_tracking(self) -> Bool { @task is :follow(_) and not @is_slewing() }
+pub fn Mount.is_tracking(self) -> Bool {
+  claim result == (@task is :follow(target) and @pose == target.pose)
+
+  @task is :follow(_) and not @is_slewing()
+}
+
+// The place in the sky that the mount is on or making for. It shares nothing with `pose_for`.
+pub spec fn Mount.aim(self) -> Pointing? {
+  :follow(target) = @task else return none
+  ahead = if target.side is :east { quarter_turn } else { -quarter_turn }
+  poleward = quarter_turn - target.pose.dec_axis.abs()
+  Pointing {
+    hour_angle: angle.signed(target.pose.hour_axis + ahead),
+    declination: if @pier.latitude >= 0 { poleward } else { -poleward },
+  }
+}
 
 // Starts for a star, on the side of the pier that can track it for longest without a flip.
 pub fn Mount.follow(edit self, star: Pointing, ticks_to_set: Size?) {
   claim @task is :follow(target) and target.pose == pose_for(@pier, star, target.side)
+  claim @aim() == Pointing { ..star, hour_angle: angle.signed(star.hour_angle) }
+  claim @ticks_to_set() == ticks_to_set
   claim every side: Side {
     if @pier.allows(pose_for(@pier, star, side)) {
       @goal().hour_axis <= pose_for(@pier, star, side).hour_axis
@@ -66,6 +88,8 @@ pub fn Mount.park(edit self) { @task = :park }
 pub fn Mount.stop(edit self) { @task = :rest }
 
 pub fn Mount.tick(edit self) {
+  claim @has_kept_to_task(old self, 1)
+
   // Tracking goes on undisturbed for as long as the star is up and the pier is clear.
   claim if old @is_tracking() and old @can_track_for(1) {
     @is_tracking()
@@ -82,6 +106,29 @@ pub fn Mount.tick(edit self) {
 
   pose = @pier.step_toward(@pose, goal_of(task, @pose))
   self = Mount { pier: @pier, pose, task }
+}
+
+// Whether the mount still has the task that it had that many ticks ago. If it was stopped or
+// parked, it hasn't moved. If it had a star, it keeps to it on either side of the pier until it
+// sets.
+pub spec fn Mount.has_kept_to_task(self, was: Mount, ticks: Int) -> Bool {
+  match was.task {
+    :rest => self == was
+    :park => @task is :park and (was.pose != pier.parked or @pose == pier.parked)
+    :follow(target) if target.ticks_to_set is some(left) and left < ticks => @task is :rest
+    :follow(target) => {
+      :follow(later) = @task else return false
+      was.aim() is some(from)
+        and @aim() is some(to)
+        and to.declination == from.declination
+        and (from.hour_angle + ticks * turn_per_tick - to.hour_angle).floor_mod(angle.turn) == 0
+        and if target.ticks_to_set is some(left) {
+          later.ticks_to_set is some(still_left) and still_left == left - ticks
+        } else {
+          later.ticks_to_set is none
+        }
+    }
+  }
 }
 
 // Whether the star stays up, and on this side of the pier, for that many ticks.
@@ -135,6 +182,8 @@ pub fn Mount.side(self) -> Side {
 
 // Returns where the tube points.
 pub fn Mount.pointing(self) -> Pointing {
+  claim if @is_tracking() { @aim() == result }
+
   Pointing {
     hour_angle: angle.signed(@pose.hour_axis + hour_offset(@side())),
     declination: toward_pole(@pier, quarter_turn - @pose.dec_axis.abs()),

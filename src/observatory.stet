@@ -89,6 +89,24 @@ pub fn Observatory.is_controlled_by(self, client: ClientId) -> Bool {
   @controller is some(controller) and controller.client == client
 }
 
+// The star that the mount is on or making for.
+spec fn Observatory.star(self) -> Star? {
+  aim = try @mount.aim()
+  Star {
+    right_ascension: (@sidereal_time - aim.hour_angle).floor_mod(angle.turn),
+    declination: aim.declination,
+  }
+}
+
+// Returns the coordinates that the tube points at now.
+pub fn Observatory.position(self) -> Star {
+  claim if @mount.is_tracking() { @star() == result }
+
+  pointing = @mount.pointing()
+  right_ascension = angle.bearing(@sidereal_time - pointing.hour_angle)
+  Star { right_ascension, declination: pointing.declination }
+}
+
 // Runs the simulation until that many ticks have passed since it started.
 pub fn Observatory.advance_to(edit self, elapsed_ticks: Int) {
   while @elapsed_ticks < elapsed_ticks { @tick() }
@@ -96,6 +114,10 @@ pub fn Observatory.advance_to(edit self, elapsed_ticks: Int) {
 
 fn Observatory.tick(edit self) {
   claim (old @mount).pier.is_clear_between(old @mount.pose, @mount.pose)
+
+  // Time never starts a mount that's still, or takes it to another star.
+  claim @mount.has_kept_to_task(old @mount, 1)
+  claim if @mount.task is :follow(_) { @star() == old @star() }
 
   // Every tick counts toward the controller's silence, and time gives control to nobody.
   claim if @controller is some(now) {
@@ -198,6 +220,14 @@ pub fn Observatory.obey(edit self, client: ClientId, command: Command) fails Ref
     mount_obeyed(command, old @mount, @mount)
       and shutter_obeyed(command, old @shutter, @shutter)
       and camera_obeyed(command, old @exposure, @exposure)
+  }
+
+  // The mount makes for the very coordinates that `goto` gave, and is told when they'll set.
+  claim if succeeds and command is :goto(star) {
+    @star() == star and match (old self).visibility_of(star) {
+      :sets_after(count) => @mount.ticks_to_set() == count
+      else => @mount.ticks_to_set() is none
+    }
   }
 
   // The shutter opens when the controller asks in dry weather, and at no other time.

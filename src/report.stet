@@ -60,11 +60,11 @@ fn activity(mount: Mount) -> Str {
 
 fn position(observatory: Observatory) -> Text {
   mount = observatory.mount
-  pointing = mount.pointing()
+  star = observatory.position()
   direction = beam.of_pose(mount.pier, mount.pose).direction
   [
-    "ra={hours(observatory.sidereal_time - pointing.hour_angle)}",
-    "dec={degrees(pointing.declination)}",
+    "ra={hours(star.right_ascension)}",
+    "dec={degrees(star.declination)}",
     "alt={degrees(beam.altitude(direction))}",
     "az={azimuth(beam.azimuth(direction))}",
     "hour_axis={degrees(mount.pose.hour_axis)}",
