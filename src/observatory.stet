@@ -79,7 +79,17 @@ fn slit_azimuth_for(mount: Mount) -> Bearing {
   beam.azimuth(dome.crossing(beam.of_pose(mount.pier, mount.goal())))
 }
 
-pub fn Observatory.dome_ticks_left(self) -> Int { @dome.ticks_to_face(slit_azimuth_for(@mount)) }
+// How far a dome's slit is from where this mount needs it.
+spec fn Observatory.slit_error(self, of: Dome) -> Int {
+  sight = beam.of_pose(@mount.pier, if @mount.is_slewing() { @mount.goal() } else { @mount.pose })
+  angle.signed(beam.azimuth(dome.crossing(sight)) - of.azimuth).abs()
+}
+
+pub fn Observatory.dome_ticks_left(self) -> Int {
+  claim (result == 0) == (@slit_error(@dome) == 0)
+
+  @dome.ticks_to_face(slit_azimuth_for(@mount))
+}
 
 pub fn Observatory.time(self) -> Moment { @started + ticks.to_duration(@elapsed_ticks) }
 
@@ -109,7 +119,70 @@ pub fn Observatory.position(self) -> Star {
 
 // Runs the simulation until that many ticks have passed since it started.
 pub fn Observatory.advance_to(edit self, elapsed_ticks: Int) {
-  while @elapsed_ticks < elapsed_ticks { @tick() }
+  claim @elapsed_ticks == max(elapsed_ticks, old @elapsed_ticks)
+  claim @has_run_since(old self)
+
+  while @elapsed_ticks < elapsed_ticks {
+    invariant old @elapsed_ticks <= @elapsed_ticks <= max(elapsed_ticks, old @elapsed_ticks)
+    invariant @has_run_since(old self)
+
+    @tick()
+  }
+}
+
+// Whether this is what time alone makes of `was`, however many ticks have passed.
+spec fn Observatory.has_run_since(self, was: Observatory) -> Bool {
+  passed = @elapsed_ticks - was.elapsed_ticks
+  @is_raining == was.is_raining
+    and @sidereal_time == (was.sidereal_time + passed * sky.turn_per_tick).floor_mod(angle.turn)
+    and @mount.has_kept_to_task(was.mount, passed)
+    and (@star() is none or @star() == was.star())
+    and @has_counted_silence(was, passed)
+    and @has_moved_shutter(was, passed)
+    and @has_timed_exposure(was, passed)
+}
+
+// Every tick counts toward the controller's silence, and it's dropped just when that passes the
+// limit. Time gives control to nobody.
+spec fn Observatory.has_counted_silence(self, was: Observatory, passed: Int) -> Bool {
+  earlier = was.controller else return @controller is none
+  silent_ticks = earlier.silent_ticks + passed
+  if silent_ticks > was.max_silent_ticks { return @controller is none }
+  @controller is some(now) and now.client == earlier.client and now.silent_ticks == silent_ticks
+}
+
+// The shutter moves a step with every tick, and turns back only when its controller is dropped.
+spec fn Observatory.has_moved_shutter(self, was: Observatory, passed: Int) -> Bool {
+  from = was.shutter.travel
+  if was.shutter.closed_by is not none {
+    return @shutter.closed_by == was.shutter.closed_by and @shutter.travel == max(from - passed, 0)
+  }
+
+  earlier = was.controller else return false
+  dropped_after = was.max_silent_ticks - earlier.silent_ticks + 1
+  if passed < dropped_after {
+    return @shutter.closed_by is none and @shutter.travel == min(from + passed, shutter.full_travel)
+  }
+
+  widest = min(from + dropped_after, shutter.full_travel)
+  @shutter.closed_by == :silence and @shutter.travel == max(widest - (passed - dropped_after), 0)
+}
+
+// No flip or slew ever disturbs an exposure, and only the controller's silence cuts one short. One
+// that has ended never resumes.
+spec fn Observatory.has_timed_exposure(self, was: Observatory, passed: Int) -> Bool {
+  :running(length) = was.exposure else return @exposure == was.exposure
+  has_only_tracked = @mount.pose.dec_axis == was.mount.pose.dec_axis
+    and @mount.pose.hour_axis == was.mount.pose.hour_axis + passed * sky.turn_per_tick
+  if passed <= length and @controller is not none and not has_only_tracked { return false }
+
+  earlier = was.controller else return false
+  dropped_after = was.max_silent_ticks - earlier.silent_ticks + 1
+  if passed < min(length, dropped_after) {
+    return @exposure is :running(left) and left == length - passed
+  }
+
+  if length <= dropped_after { @exposure is :done } else { @exposure is :interrupted(:silence) }
 }
 
 fn Observatory.tick(edit self) {
@@ -130,6 +203,10 @@ fn Observatory.tick(edit self) {
   claim if old @controller is some(was) and was.silent_ticks < old @max_silent_ticks {
     @controller is not none
   }
+
+  // The slit gets 0.4 degrees nearer to the line of sight, or reaches it. During a slew, that's
+  // the line that the tube is making for.
+  claim @slit_error(@dome) == max(@slit_error(old @dome) - 4 * angle.degree / 10, 0)
 
   // A closing shutter gets nearer to shut with every tick.
   claim if not old @shutter.is_told_to_open() { @shutter.travel == max(old @shutter.travel - 1, 0) }

@@ -1,6 +1,6 @@
 // The shutter over the slit, which takes 20 seconds to open or close.
 
-const full_travel = 200
+pub const full_travel = 200
 
 type Travel = Int where 0 <= it <= full_travel
 
