@@ -197,6 +197,59 @@ test "a silent controller loses the shutter, however much others poll" with scen
   })
 }
 
+test "a line that's written wrongly doesn't break the silence, or close the connection"
+    with scenarios {
+  line = each("", "poll now", "goto 25 0", "expose 0", "rain")
+  with_server(() => {
+    open_up()
+    expect ask("a", "poll").starts_with("ok ")
+    wait(29s)
+    expect ask("a", line) == "error bad_arguments"
+    expect polled("shutter") == "open"
+    wait(1s)
+    expect polled("closed_by") == "silence"
+
+    reply = write_bytes("a", "open\n", 1s)
+    expect reply.bytes() == "error not_in_control\n" and not reply.is_closed()
+  })
+}
+
+test "a connection is closed once it's been idle for a minute longer than the silence limit"
+    with scenarios {
+  silence = each(1s, 30s, 5m)
+  last_sent = each("", "poll\n", "control\n", "pol")
+  with_server(["--silence", "{silence}", "--speed", each("1", "10")], () => {
+    expect not write_bytes("a", last_sent, 100ms).is_closed()
+    wait(silence + 59s)
+    expect not write_bytes("a", "", 500ms).is_closed()
+    end = write_bytes("a", "", 1s)
+    expect end.is_closed() and end.bytes() == ""
+  })
+}
+
+test "a controller that keeps polling keeps its connection and its exposure" with scenarios {
+  with_server(() => {
+    start_exposing()
+    for _ in 0..21 {
+      wait(29s)
+      expect field(ask("a", "poll"), "control") == "yours"
+    }
+
+    expect field(ask("a", "poll"), "exposure") == "done"
+  })
+}
+
+test "a controller that the server hangs up on loses the shutter at once" with scenarios {
+  line = each("hello", "x".repeat(257))
+  with_server(() => {
+    start_exposing()
+    expect write_bytes("a", "{line}\n", 1s).is_closed()
+    expect polled("control") == "free"
+    expect polled("shutter") == "closing"
+    expect polled("exposure") == "interrupted_by_disconnect"
+  })
+}
+
 test "a controller that leaves closes the shutter at once" with scenarios {
   with_server(() => {
     open_up()
