@@ -28,6 +28,11 @@ pub type Mount {
     if target.side is :east { target.pose.dec_axis >= 0 } else { target.pose.dec_axis <= 0 }
   }
 
+  // A slew or a flip ends before its star can need another flip.
+  claim if @is_slewing() {
+    @goal().hour_axis + @max_slew_ticks() * turn_per_tick <= quarter_turn
+  }
+
   // No move takes the tube through the keep-out zone.
   claim every method {
     @pier == old @pier and @pier.is_clear_between(old @pose, @pose)
@@ -52,6 +57,11 @@ pub fn Mount.is_tracking(self) -> Bool {
   claim result == (@task is :follow(target) and @pose == target.pose)
 
   @task is :follow(_) and not @is_slewing()
+}
+
+// An upper limit on how long the slew has left, even if its star is moving away.
+spec fn Mount.max_slew_ticks(self) -> Int {
+  pier.way_left(@pose, @goal()).ceil_div(pier.slew_per_tick - turn_per_tick)
 }
 
 // The place in the sky that the mount is on or making for. It shares nothing with `pose_for`.
@@ -89,6 +99,9 @@ pub fn Mount.stop(edit self) { @task = :rest }
 
 pub fn Mount.tick(edit self) {
   claim @has_kept_to_task(old self, 1)
+
+  // A slew never stalls.
+  claim if old @is_slewing() { @max_slew_ticks() < old @max_slew_ticks() }
 
   // Tracking goes on undisturbed for as long as the star is up and the pier is clear.
   claim if old @is_tracking() and old @can_track_for(1) {
@@ -153,6 +166,10 @@ fn Target.next(self, pier: Pier) -> Target {
 // Returns how many more ticks the mount can track before it has to flip. That's none if there's no
 // star, or if it sets first.
 pub fn Mount.ticks_to_flip(self) -> Int? {
+  claim if result is some(count) { @can_track_for(count) and not @can_track_for(count + 1) }
+  claim (result is none)
+    == (@task is not :follow(_) or (@ticks_to_set() is some(count) and @can_track_for(count)))
+
   :follow(target) = @task else return none
   ticks = (@pier.tracking_limit(target.pose.dec_axis) - target.pose.hour_axis) / turn_per_tick
   if target.ticks_to_set is some(ticks_to_set) and ticks_to_set <= ticks { none } else { ticks }
@@ -165,8 +182,17 @@ pub fn Mount.ticks_to_set(self) -> Size? {
 
 // Predicts how long the slew has left, by running it on a copy.
 pub fn Mount.ticks_to_arrive(self) -> Int {
+  // Every poll runs this while the other clients wait. No slew or flip takes over 130 seconds.
+  claim terminates
+  claim result <= 1300 and (result > 0) == @is_slewing()
+
   var future = copy self, ticks = 0
   while future.is_slewing() {
+    invariant ticks + future.max_slew_ticks() <= 1300
+    invariant ticks > 0 or future == self
+    invariant ticks == 0 or @is_slewing()
+    decreases future.max_slew_ticks()
+
     future.tick()
     ticks += 1
   }

@@ -73,6 +73,20 @@ pub fn Pier.step_toward(self, from: Pose, goal: Pose) -> Pose {
   }
 }
 
+// An upper limit on the angle that `step_toward` has left to turn through. Backing off and tilting
+// may each waste part of a step.
+pub spec fn way_left(from: Pose, goal: Pose) -> Int {
+  if from.dec_axis == goal.dec_axis { return (goal.hour_axis - from.hour_axis).abs() }
+
+  waypoint = goal.hour_axis.clamp(-upright_limit, upright_limit)
+  overhang = from.hour_axis.abs() - upright_limit
+  backing_off = if overhang > 0 { overhang + slew_per_tick } else { 0 }
+  tilting = (goal.dec_axis - from.dec_axis).abs()
+  max((waypoint - from.hour_axis).abs(), backing_off + tilting)
+    + slew_per_tick
+    + (goal.hour_axis - waypoint).abs()
+}
+
 fn turn_axis(from: Signed, goal: Signed) -> Signed {
   goal.clamp(from - slew_per_tick, from + slew_per_tick)
 }
