@@ -60,7 +60,9 @@ pub fn Mount.is_tracking(self) -> Bool {
 }
 
 // An upper limit on how long the slew has left, even if its star is moving away.
-spec fn Mount.max_slew_ticks(self) -> Int {
+pub spec fn Mount.max_slew_ticks(self) -> Int {
+  claim 0 <= result <= 1300 and (result > 0) == @is_slewing()
+
   pier.way_left(@pose, @goal()).ceil_div(pier.slew_per_tick - turn_per_tick)
 }
 

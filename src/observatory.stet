@@ -122,9 +122,13 @@ pub fn Observatory.advance_to(edit self, elapsed_ticks: Int) {
   claim @elapsed_ticks == max(elapsed_ticks, old @elapsed_ticks)
   claim @has_run_since(old self)
 
+  // No tick is skipped, so what `tick` claims of the dome and of slews goes for each of them.
+  claim Observatory.tick.calls.size == @elapsed_ticks - old @elapsed_ticks
+
   while @elapsed_ticks < elapsed_ticks {
     invariant old @elapsed_ticks <= @elapsed_ticks <= max(elapsed_ticks, old @elapsed_ticks)
     invariant @has_run_since(old self)
+    invariant Observatory.tick.calls.size == @elapsed_ticks - old @elapsed_ticks
 
     @tick()
   }
@@ -191,6 +195,9 @@ fn Observatory.tick(edit self) {
   // Time never starts a mount that's still, or takes it to another star.
   claim @mount.has_kept_to_task(old @mount, 1)
   claim if @mount.task is :follow(_) { @star() == old @star() }
+
+  // A slew never stalls.
+  claim if old @mount.is_slewing() { @mount.max_slew_ticks() < old @mount.max_slew_ticks() }
 
   // Every tick counts toward the controller's silence, and time gives control to nobody.
   claim if @controller is some(now) {
