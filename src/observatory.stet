@@ -130,14 +130,24 @@ pub fn Observatory.advance_to(edit self, elapsed_ticks: Int) {
     invariant @has_run_since(old self)
     invariant Observatory.tick.calls.size == @elapsed_ticks - old @elapsed_ticks
 
+    // The prover can do without these two steps, but only by a long search.
+    spec before = self
     @tick()
+    prove @has_run_since(old self) by { runs_join(old self, before, self) }
   }
+}
+
+proof fn runs_join(first: Observatory, second: Observatory, third: Observatory) {
+  require first.elapsed_ticks <= second.elapsed_ticks, second.has_run_since(first)
+  require third.elapsed_ticks == second.elapsed_ticks + 1, third.has_run_since(second)
+  claim third.has_run_since(first)
 }
 
 // Whether this is what time alone makes of `was`, however many ticks have passed.
 spec fn Observatory.has_run_since(self, was: Observatory) -> Bool {
   passed = @elapsed_ticks - was.elapsed_ticks
   @is_raining == was.is_raining
+    and @max_silent_ticks == was.max_silent_ticks
     and @sidereal_time == (was.sidereal_time + passed * sky.turn_per_tick).floor_mod(angle.turn)
     and @mount.has_kept_to_task(was.mount, passed)
     and (@star() is none or @star() == was.star())
@@ -191,10 +201,7 @@ spec fn Observatory.has_timed_exposure(self, was: Observatory, passed: Int) -> B
 
 fn Observatory.tick(edit self) {
   claim (old @mount).pier.is_clear_between(old @mount.pose, @mount.pose)
-
-  // Time never starts a mount that's still, or takes it to another star.
-  claim @mount.has_kept_to_task(old @mount, 1)
-  claim if @mount.task is :follow(_) { @star() == old @star() }
+  claim @elapsed_ticks == old @elapsed_ticks + 1 and @has_run_since(old self)
 
   // A slew never stalls.
   claim if old @mount.is_slewing() { @mount.max_slew_ticks() < old @mount.max_slew_ticks() }
