@@ -1,5 +1,22 @@
 import ./angle { degree }
 
+test "each word names its own command" {
+  (line, command) = each(
+    ("poll", Command.poll),
+    ("control", Command.control),
+    ("release", Command.release),
+    ("park", Command.park),
+    ("stop", Command.stop),
+    ("open", Command.open),
+    ("close", Command.close),
+    ("abort", Command.abort),
+    ("rain on", Command.rain(true)),
+    ("rain off", Command.rain(false)),
+  )
+  expect parse(line) == command
+  expect parse("{line} 1") fails :bad_arguments
+}
+
 test "coordinates are decimal or in sixtieths" {
   star = Star { right_ascension: 165 * degree / 2, declination: -degree / 2 }
   expect parse("goto 5.5 -0.5") == :goto(star)

@@ -57,6 +57,36 @@ test "the observatory's clock starts where it's told, and runs at its own speed"
   })
 }
 
+test "the site is where it's told, and the clock starts now unless it's told" with scenarios {
+  settings: List<Str> = ["--listen", "127.0.0.1:8090", "--latitude=-30.25", "--longitude=149"]
+  scenarios.run(main, settings: settings, () => {
+    reply = ask("a", "poll")
+    expect reply.contains("dec=-90.00000 alt=30.25000 az=180.00000")
+
+    now = time.parse(field(reply, "time")) else panic("not a time")
+    expect (Clock.now() - now).float_seconds().abs() < 1.0
+    solar_hours = (now - (time.parse(night) else panic("not a time"))).float_seconds() / 3600.0
+    lst = 5.9986 + solar_hours * 1.002738 + (149.0 + 111.6) / 15.0
+    expect number(reply, "lst").is_near(lst.floor_mod(24.0), 0.001)
+  })
+}
+
+// The angles were worked out apart from the program, from the hardware in README.md.
+test "a poll of the parked telescope gives every field" with scenarios {
+  with_server(() => {
+    reply = ask("a", "poll")
+    expect reply
+      == [
+        "ok time={field(reply, "time")} lst={field(reply, "lst")} control=free mount=parked",
+        "ra={field(reply, "ra")} dec=90.00000 alt=32.00000 az=0.00000",
+        "hour_axis=0.00000 dec_axis=0.00000 side=east slew_left=0.0 flip_in=none sets_in=none",
+        "dome_az=8.64733 dome_left=0.0 crossing_az=8.64733 crossing_alt=57.85358",
+        "shutter=closed shutter_left=0.0 closed_by=startup rain=off blocked=1.000",
+        "exposure=none exposure_left=0.0",
+      ].join(" ")
+  })
+}
+
 test "the controller slews to a star, and anyone can watch" with scenarios {
   with_server(["--silence", "5m"], () => {
     expect ask("watcher", "poll").contains("dec=90.00000 alt=32.00000 az=0.00000")
@@ -73,6 +103,8 @@ test "the controller slews to a star, and anyone can watch" with scenarios {
 
     wait(34s)
     expect ask("watcher", "poll").contains("mount=tracking ra=8.000000 dec=-10.50000")
+    expect polled("dec_axis") == "-100.50000"
+    expect number(ask("watcher", "poll"), "hour_axis").is_near(60.12, 0.01)
     expect ask("a", "stop") == "ok"
     expect field(ask("watcher", "poll"), "mount") == "stopped"
     expect ask("a", "park") == "ok side=west slew_left=33.5 flip_in=none sets_in=none"

@@ -65,6 +65,43 @@ test "a whole night has one flip, keeps the light clear, and ends at the horizon
   expect beam.altitude(observatory.sight().direction).abs() < degree / 1000
 }
 
+// Returns the sine of a star's altitude from the tube's geometry, which `visibility` doesn't use.
+fn height_of(site: Site, hour_angle: Int, declination: Latitude) -> F64 {
+  var mount = Mount(site)
+  mount.follow(Pointing { hour_angle: angle.signed(hour_angle), declination }, none)
+  beam.of_pose(mount.pier, mount.goal()).direction.z
+}
+
+test "at any site, a star sets on the tick that takes the tube below the horizon" {
+  site = Site { latitude: each(-90, -65, -32, -1, 0, 10, 32, 89, 90) * degree, longitude: 0 }
+  rounding = 1e-12
+  for hour_angle in -angle.half_turn..angle.half_turn by 15 * degree {
+    for declination in -angle.quarter_turn..=angle.quarter_turn by 5 * degree {
+      match site.visibility(Pointing { hour_angle, declination }) {
+        :below_horizon => expect height_of(site, hour_angle, declination) < rounding
+        :never_sets => expect height_of(site, angle.half_turn, declination) > -rounding
+        :sets_after(count) => {
+          last = hour_angle + count * sky.turn_per_tick
+          expect height_of(site, hour_angle, declination) > -rounding
+          expect last <= angle.half_turn and height_of(site, last, declination) > -rounding
+          expect height_of(site, last + sky.turn_per_tick, declination) < rounding
+        }
+      }
+    }
+  }
+}
+
+test "the dome is in place when it was predicted to be" {
+  var observatory = opened_at(each(32, -32) * degree)
+  observatory.settle_on(observatory.star_at(each(-40, 40) * degree, 0))
+  observatory.obey(owner, :park)
+  observatory.run(observatory.dome_ticks_left() - 1)
+  parked = opened_at(observatory.site.latitude)
+  expect observatory.dome != parked.dome
+  observatory.run(1)
+  expect observatory.dome == parked.dome
+}
+
 // Returns the place in the sky that's seen through the very top of the dome, by homing in on it.
 fn through_the_top(site: Site) -> Pointing {
   latitude = angle.to_radians(site.latitude)

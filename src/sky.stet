@@ -1,6 +1,6 @@
 // How the sky turns over a site. There's no precession, nutation or refraction, so coordinates are
 // those of the date.
-import ./angle { Bearing, Latitude, Signed }
+import ./angle { Bearing, Latitude, Signed, quarter_turn }
 
 // Longitude is positive to the east.
 pub data Site { latitude: Latitude, longitude: Signed }
@@ -24,16 +24,27 @@ pub type Visibility = below_horizon | sets_after(ticks: Size) | never_sets
 
 // Says whether a star is up, and for how many more whole ticks.
 pub fn Site.visibility(self, star: Pointing) -> Visibility {
+  // A star circles the pole that's above the horizon. It never sets if it's no further from that
+  // pole than the horizon is.
+  spec from_pole = min(
+    if @latitude >= 0 { quarter_turn - star.declination } else { angle.half_turn },
+    if @latitude <= 0 { quarter_turn + star.declination } else { angle.half_turn },
+  )
+  claim (result is :never_sets) == (from_pole <= @latitude.abs())
+
+  // These are exact, so that rounding can't decide for a star that only touches the horizon.
+  if (@latitude + star.declination).abs() >= quarter_turn { return :never_sets }
+  if (@latitude - star.declination).abs() >= quarter_turn { return :below_horizon }
+
   latitude = angle.to_radians(@latitude)
   declination = angle.to_radians(star.declination)
 
   // The sine of the star's altitude is `middle + swing * cos(hour angle)`.
   middle = latitude.sin() * declination.sin()
   swing = latitude.cos() * declination.cos()
-  if middle >= swing { return :never_sets }
-  if middle <= -swing { return :below_horizon }
 
-  sets_at = angle.from_radians((-middle / swing).acos())
+  // Rounding can take the cosine past 1, for a star that barely rises or barely sets.
+  sets_at = angle.from_radians((-middle / swing).clamp(-1.0, 1.0).acos())
   if star.hour_angle.abs() > sets_at { return :below_horizon }
   :sets_after((sets_at - star.hour_angle) / turn_per_tick)
 }

@@ -43,3 +43,19 @@ test "some stars never set, and some never rise" {
   expect south_pole.visibility(star(180, -1)) == :never_sets
   expect south_pole.visibility(star(0, 1)) == :below_horizon
 }
+
+test "a star that only touches the horizon neither sets nor rises" {
+  hemisphere = each(1, -1)
+  latitude = each(1..90)
+  site = Site { latitude: hemisphere * latitude * angle.degree, longitude: 0 }
+  expect site.visibility(star(180, hemisphere * (90 - latitude))) == :never_sets
+  expect site.visibility(star(0, hemisphere * (latitude - 90))) == :below_horizon
+}
+
+test "a star that barely crosses the horizon sets as it crosses the meridian" {
+  site = Site { latitude: each(1..90) * angle.degree, longitude: 0 }
+  high = Pointing { hour_angle: 0, declination: quarter_turn - site.latitude - 1 }
+  low = Pointing { hour_angle: 0, declination: site.latitude - quarter_turn + 1 }
+  expect site.visibility(high) == :sets_after(430_820)
+  expect site.visibility(low) == :sets_after(0)
+}
