@@ -206,6 +206,9 @@ fn Observatory.tick(edit self) {
   // A slew never stalls.
   claim if old @mount.is_slewing() { @mount.max_slew_ticks() < old @mount.max_slew_ticks() }
 
+  // A mount that has reached its star stays on it, until the pier or the horizon is in the way.
+  claim if old @mount.is_tracking() and old @mount.can_track_for(1) { @mount.is_tracking() }
+
   // Every tick counts toward the controller's silence, and time gives control to nobody.
   claim if @controller is some(now) {
     old @controller is some(was)
@@ -264,6 +267,7 @@ pub fn Observatory.disconnect(edit self, client: ClientId) {
   // The controller's leaving frees control, and so closes the shutter, but the mount carries on.
   claim if old @is_controlled_by(client) { @controller is none }
   claim @mount == old @mount and @dome == old @dome and @is_raining == old @is_raining
+  claim @shutter.travel == old @shutter.travel
 
   if @is_controlled_by(client) { @lose_control(:disconnect) }
 }

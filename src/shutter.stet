@@ -13,9 +13,18 @@ pub type Shutter {
 
 pub fn Shutter.new() -> Shutter { Shutter {} }
 
-pub fn Shutter.is_told_to_open(self) -> Bool { @closed_by is none }
+// The observatory's rules are stated with these two, so each has its meaning pinned by a claim.
+pub fn Shutter.is_told_to_open(self) -> Bool {
+  claim result == (@closed_by is none)
 
-pub fn Shutter.is_open(self) -> Bool { @is_told_to_open() and @travel == full_travel }
+  @closed_by is none
+}
+
+pub fn Shutter.is_open(self) -> Bool {
+  claim result == (@closed_by is none and @travel == 200)
+
+  @is_told_to_open() and @travel == full_travel
+}
 
 // Returns the share of the slit's width that's uncovered.
 pub fn Shutter.opening(self) -> F64 { F64(@travel) / F64(full_travel) }
