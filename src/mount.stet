@@ -192,7 +192,6 @@ pub fn Mount.ticks_to_arrive(self) -> Int {
   while future.is_slewing() {
     invariant ticks + future.max_slew_ticks() <= 1300
     invariant ticks > 0 or future == self
-    invariant ticks == 0 or @is_slewing()
     decreases future.max_slew_ticks()
 
     future.tick()

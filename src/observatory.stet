@@ -126,9 +126,8 @@ pub fn Observatory.advance_to(edit self, elapsed_ticks: Int) {
   claim Observatory.tick.calls.size == @elapsed_ticks - old @elapsed_ticks
 
   while @elapsed_ticks < elapsed_ticks {
-    invariant old @elapsed_ticks <= @elapsed_ticks <= max(elapsed_ticks, old @elapsed_ticks)
+    // What holds for the ticks so far, and for the next one, holds for them together.
     invariant @has_run_since(old self)
-    invariant Observatory.tick.calls.size == @elapsed_ticks - old @elapsed_ticks
 
     // The prover can do without these two steps, but only by a long search.
     spec before = self

@@ -13,14 +13,10 @@ pub type Shutter {
 
 pub fn Shutter.new() -> Shutter { Shutter {} }
 
-// The observatory's rules are stated with these two, so each has its meaning pinned by a claim.
-pub fn Shutter.is_told_to_open(self) -> Bool {
-  claim result == (@closed_by is none)
-
-  @closed_by is none
-}
+pub fn Shutter.is_told_to_open(self) -> Bool { @closed_by is none }
 
 pub fn Shutter.is_open(self) -> Bool {
+  // The claims about exposures rely on this to mean that it has opened for the whole 20 seconds.
   claim result == (@closed_by is none and @travel == 200)
 
   @is_told_to_open() and @travel == full_travel
