@@ -14,10 +14,11 @@
 6. Only one client is in control at a time, and nobody else can move the telescope.
 
 ## Other rules that a user would notice
-- Time moves in ticks of 0.1 s of the observatory's time. An exposure's length is rounded up to a whole tick.
+- Time moves in ticks of 0.1 s of the observatory's time. An exposure's length is read to the nearest microsecond, and rounded up to a whole tick.
 - Once it has started, the observatory's clock ignores changes to the machine's date.
 - Coordinates are of the date. There's no precession, nutation or refraction, and no Sun.
 - The horizon is at 0°. Tracking stops when the star sets, though a slew may pass below the horizon.
+- A star that only touches the horizon from above never sets, and one that only touches it from below never rises. One that stays on it counts as up.
 - A side is named for where the tube is at the upper meridian. So a star that passes below the pole flips from `east` to `west`.
 - During a slew, the dome turns straight to where it will be needed, so light may be blocked on the way.
 - Any well-formed command from the controller breaks its silence, even one that's refused. A malformed or unfinished line doesn't.

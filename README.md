@@ -82,16 +82,24 @@ A poll's angles are in degrees, with azimuth from north through east. Its durati
 - **The dome** is a hemisphere of radius 2.5 m that turns at 4°/s. Its slit is 1 m wide, and runs 0.5 m past the zenith. The shutter's leaves part sideways in 20 s.
 
 ## What's proved, and what's tested
-Proved, for any commands from any clients:
-- The tube never enters the keep-out zone, even partway through a step of a slew or a flip.
-- Of the sides that the zone allows, the mount picks the one whose hour axis starts further back.
-- An exposure starts exactly when the controller asks with everything ready, and it would end before the zone's edge and the star's predicted setting. While it runs, the shutter is open and the mount does nothing but track.
-- The shutter is closing or closed whenever it's raining or nobody is in control. A controller is dropped when its silence passes the limit.
-- A shutter that's closing or closed opens only when the controller sends `open` in dry weather.
-- Only the controller can redirect the mount, and nobody can take control from it.
+Proved of the simulation, for any commands from any clients and any stretch of time:
+- **The pier.** The tube never enters the keep-out zone, even partway through a step of a slew or a flip. Of the sides that the zone allows, the mount picks the one whose hour axis starts further back.
+- **Pointing.** The mount makes for the coordinates that `goto` gave, and keeps to them through slews and flips until the star's predicted setting or the controller's next order. While it tracks, it points exactly at them. A mount that's stopped or parked stays still.
+- **Slews and flips.** Every slew and flip ends within 130 s, unless it's redirected. Tracking goes on until the zone's edge or the star's predicted setting, and the time until a flip is exact to the tick.
+- **Exposures.** An exposure starts exactly when the controller asks with everything ready, and it would end before the zone's edge and the star's predicted setting. While it runs, the shutter is open and the mount does nothing but track. It ends on time, unless the controller aborts it or the shutter closes, and it never resumes.
+- **The shutter.** It's closing or closed whenever it's raining or nobody is in control, and closing takes at most 20 s. It opens again only when the controller sends `open` in dry weather.
+- **Silence.** A controller is dropped on the tick that takes its silence past the limit, and no sooner. Each of its commands breaks the silence, even one that's refused, and nobody else's does.
+- **Control.** Any other client can set the weather, and take control while it's free. Nothing else that it sends changes anything, and nor does its leaving.
+- **Commands.** The controller is refused only when one of that command's refusals in the table above applies, and a refusal changes nothing but its silence. A command that's accepted does its job to the mount, the shutter and the exposure, and no more.
+- **The dome.** Each tick turns the slit toward where the line of sight is calculated to meet the dome, at full speed or the rest of the way. During a slew, that's the line that the tube is making for.
+
+The proofs stop at the trigonometry. They take its answers as given, and assume that it returns. Of setting times, only which stars never set is proved. They also stop at the simulation's edge: they start from a parsed command and a count of ticks, and end before the reply is written. They don't rule out a panic. Overflow and ranges are checked at run time.
 
 Only tested:
-- The trigonometry: sidereal time, setting times, the line of sight, and the share of light blocked (to about 0.005).
-- That the zone keeps a solid tube 5 cm clear of a solid pier, and that a dome that has caught up blocks no light.
-- That every slew and flip ends on its star, when it was predicted to.
-- Parsing, the replies' text, noticing a disconnection, and keeping step with the real clock.
+- The trigonometry: sidereal time, whether a star is up and when it sets, the line of sight, and the share of light blocked (to about 0.005).
+- That the zone keeps a solid tube 5 cm clear of a solid pier, and that a dome that has caught up blocks no light, even at the top, where it falls behind.
+- That a slew and the dome each arrive on the tick that was predicted.
+- Which code a refused controller gets.
+- Parsing, the options and the replies' text.
+- That a malformed line doesn't break the silence, and that an idle connection is closed.
+- Telling connections apart, noticing a disconnection, and keeping step with the real clock.
