@@ -333,6 +333,18 @@ test "an exposure waits for the mount, the shutter and the dome, and then counts
   })
 }
 
+test "a client that waits out dome_left can start its exposure" with scenarios {
+  with_server(["--silence", "5m"], () => {
+    open_up()
+
+    // This star's light passes near the top of the dome, where its azimuth changes quickly.
+    _ = ask("a", "goto 7 40")
+    dome_left = number(ask("a", "poll"), "dome_left")
+    wait(Duration.from_float_seconds(dome_left) else panic("it's under a minute"))
+    expect ask("a", "expose 10") == "ok exposure_left=10.0"
+  })
+}
+
 test "an exposure that would span a flip is refused, and fits once the star is sent again"
     with scenarios {
   with_server(["--silence", "5m", "--speed", "10"], () => {
