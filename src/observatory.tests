@@ -120,6 +120,67 @@ fn through_the_top(site: Site) -> Pointing {
   star
 }
 
+// Runs a copy with no commands, and returns how long it takes for `is_done` to come true.
+fn Observatory.ticks_until(self, is_done: fn(Observatory) -> Bool) -> Int {
+  var later = copy self
+  while not is_done(later) { later.run(1) }
+  later.elapsed_ticks - @elapsed_ticks
+}
+
+fn Observatory.expect_true_countdowns(self) {
+  expect @mount.ticks_to_arrive() == @ticks_until(later => later.mount.pose == later.mount.goal())
+  expect @shutter.ticks_left() == @ticks_until(later => later.shutter.is_open())
+  expect @dome_ticks_left() == @ticks_until(later => {
+    crossing = dome.crossing(beam.of_pose(later.mount.pier, later.mount.goal()))
+    later.dome.azimuth == beam.azimuth(crossing)
+  })
+}
+
+// A star is seldom drawn at the horizon or the top of the dome, so those are cases of their own.
+type Destination =
+  | anywhere(Pointing)
+  | about_to_set(declination: Latitude, ticks_left: u8)
+  | near_the_top(ticks_early: u8)
+
+fn Observatory.star_for(self, destination: Destination) -> Star {
+  match destination {
+    :anywhere(place) => @star_at(place.hour_angle, place.declination)
+    :about_to_set(declination, ticks_left) => {
+      :sets_after(count) = @site.visibility(Pointing { hour_angle: 0, declination })
+        else return @star_at(0, declination)
+      @star_at((count - Int(ticks_left)) * sky.turn_per_tick, declination)
+    }
+    :near_the_top(ticks_early) => {
+      top = through_the_top(@site)
+      @star_at(top.hour_angle - Int(ticks_early) * sky.turn_per_tick, top.declination)
+    }
+  }
+}
+
+test "the mount, the dome and the shutter each arrive when a poll says that they will" (
+  latitude: Latitude,
+  first: Destination,
+  second: Destination,
+  polled_after: u8,
+) {
+  var observatory = opened_at(latitude)
+  for destination in [first, second] {
+    observatory.obey(owner, :goto(observatory.star_for(destination))) catch :below_horizon {}
+    observatory.expect_true_countdowns()
+    observatory.run(2 * Int(polled_after))
+    observatory.expect_true_countdowns()
+  }
+}
+
+test "the countdowns come true during a flip" {
+  hemisphere = each(1, -1)
+  var observatory = opened_at(32 * hemisphere * degree)
+  observatory.settle_on(observatory.star_at(-6 * degree, each(10, 40) * hemisphere * degree))
+  observatory.run((observatory.mount.ticks_to_flip() else panic("it has to flip")) + 1)
+  expect observatory.mount.is_slewing()
+  observatory.expect_true_countdowns()
+}
+
 test "no light is lost at the top of the dome, where the slit can't turn fast enough" {
   var observatory = opened_at(32 * degree), most_behind = 0
   top = through_the_top(observatory.site)
