@@ -26,10 +26,6 @@ pub fn Dome.turn_toward(edit self, wanted: Bearing) {
   @azimuth = angle.bearing(@azimuth + step)
 }
 
-pub fn Dome.ticks_to_face(self, wanted: Bearing) -> Int {
-  angle.signed(wanted - @azimuth).abs().ceil_div(turn_per_tick)
-}
-
 // Returns where the line of sight meets the dome's sphere.
 pub fn crossing(sight: Beam) -> Vector { exit_point(sight.origin, sight.direction) }
 

@@ -48,7 +48,8 @@ test "a slit that faces the crossing blocks nothing, anywhere above the horizon"
 
 test "the dome takes the short way, through north" {
   var dome = Dome.facing(350 * degree)
-  expect dome.ticks_to_face(10 * degree) == 50
   for _ in 0..25 { dome.turn_toward(10 * degree) }
   expect dome.azimuth == 0
+  for _ in 0..25 { dome.turn_toward(10 * degree) }
+  expect dome.azimuth == 10 * degree
 }

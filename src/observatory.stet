@@ -85,10 +85,31 @@ spec fn Observatory.slit_error(self, of: Dome) -> Int {
   angle.signed(beam.azimuth(dome.crossing(sight)) - of.azimuth).abs()
 }
 
+fn Observatory.is_dome_in_place(self) -> Bool {
+  claim result == (@slit_error(@dome) == 0)
+
+  @dome.azimuth == slit_azimuth_for(@mount)
+}
+
+// Half a turn of the dome takes 45 seconds, so this leaves room for its goal to jump many times.
+const max_dome_ticks = 6000
+
+// Predicts how long the dome has left, by running it on a copy. Its goal moves with the sky, and
+// jumps if the mount flips or the star sets.
 pub fn Observatory.dome_ticks_left(self) -> Int {
   claim (result == 0) == (@slit_error(@dome) == 0)
 
-  @dome.ticks_to_face(slit_azimuth_for(@mount))
+  var future = copy self, count = 0
+  while not future.is_dome_in_place() {
+    invariant if count == 0 { future == self } else { count > 0 and not @is_dome_in_place() }
+
+    // Every poll runs this while the other clients wait, so it mustn't go on forever.
+    if count >= max_dome_ticks { panic("the dome catches up within ten minutes") }
+    future.tick()
+    count += 1
+  }
+
+  count
 }
 
 pub fn Observatory.time(self) -> Moment { @started + ticks.to_duration(@elapsed_ticks) }
@@ -443,14 +464,14 @@ spec fn Observatory.is_ready(self) -> Bool {
   not @exposure.is_running()
     and @mount.is_tracking()
     and @shutter.is_open()
-    and @dome_ticks_left() == 0
+    and @slit_error(@dome) == 0
 }
 
 fn Observatory.exposure_refusal(self, length: exposure.Length) -> Refusal? {
   if @exposure.is_running() { return :exposing }
   if not @mount.is_tracking() { return :not_tracking }
   if not @shutter.is_open() { return :shutter_not_open }
-  if @dome_ticks_left() > 0 { return :dome_turning }
+  if not @is_dome_in_place() { return :dome_turning }
   if @mount.ticks_to_flip() is some(available) and length > available { return :flip_needed }
   if @mount.ticks_to_set() is some(available) and length > available { return :star_sets }
   none
