@@ -113,6 +113,17 @@ test "the controller slews to a star, and anyone can watch" with scenarios {
   })
 }
 
+test "a mount that's stopped on the pole keeps its side and its coordinates" with scenarios {
+  with_server(() => {
+    expect ask("a", "control") == "ok"
+    expect field(ask("a", "goto 9 90"), "side") == "west"
+    wait(20s)
+    expect ask("a", "stop") == "ok"
+    expect polled("side") == "west"
+    expect number(ask("a", "poll"), "ra").is_near(9.0, 0.001)
+  })
+}
+
 test "the dome turns to the line of sight, and not to the star's azimuth" with scenarios {
   with_server(["--silence", "5m"], () => {
     expect ask("a", "control") == "ok"
