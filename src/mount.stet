@@ -38,6 +38,11 @@ pub type Mount {
     @pier == old @pier and @pier.is_clear_between(old @pose, @pose)
   }
 
+  // A tube that hasn't moved keeps its side, unless it's already where `follow` or `park` wants it.
+  claim every method {
+    if @pose == old @pose and (@task is :rest or @is_slewing()) { @side() == old @side() }
+  }
+
 pub fn Mount.new(site: Site) -> Mount { Mount { pier: Pier { latitude: site.latitude } } }
 
 // Returns the pose that the mount is making for.
