@@ -20,6 +20,7 @@ pub type Mount {
   pub readonly pier: Pier,
   pub readonly pose: Pose = pier.parked,
   pub readonly task: Task = :rest,
+  pub readonly side: Side = :east,  // The sides meet at the pole, so the pose can't always say.
 }
   claim @pier.allows(@pose) and @pier.allows(@goal())
 
@@ -27,6 +28,10 @@ pub type Mount {
   claim if @task is :follow(target) {
     if target.side is :east { target.pose.dec_axis >= 0 } else { target.pose.dec_axis <= 0 }
   }
+
+  // The tube is on the side that the mount names, which is its target's once it has arrived.
+  claim if @side is :east { @pose.dec_axis >= 0 } else { @pose.dec_axis <= 0 }
+  claim if @task is :follow(target) and @pose == target.pose { @side == target.side }
 
   // A slew or a flip ends before its star can need another flip.
   claim if @is_slewing() {
@@ -40,7 +45,7 @@ pub type Mount {
 
   // A tube that hasn't moved keeps its side, unless it's already where `follow` or `park` wants it.
   claim every method {
-    if @pose == old @pose and (@task is :rest or @is_slewing()) { @side() == old @side() }
+    if @pose == old @pose and (@task is :rest or @is_slewing()) { @side == old @side }
   }
 
 pub fn Mount.new(site: Site) -> Mount { Mount { pier: Pier { latitude: site.latitude } } }
@@ -53,6 +58,17 @@ fn goal_of(task: Task, pose: Pose) -> Pose {
     :rest => pose
     :park => pier.parked
     :follow(target) => target.pose
+  }
+}
+
+// At the pole, the mount keeps the side that it `was` on, unless this is where its task ends.
+fn side_of(task: Task, pose: Pose, was: Side) -> Side {
+  match task {
+    :follow(target) if pose == target.pose => target.side
+    :park if pose == pier.parked => :east
+    _ if pose.dec_axis > 0 => :east
+    _ if pose.dec_axis < 0 => :west
+    else => was
   }
 }
 
@@ -98,6 +114,7 @@ pub fn Mount.follow(edit self, star: Pointing, ticks_to_set: Size?) {
   earlier: Side = if pose_for(@pier, star, :east).hour_axis < 0 { :east } else { :west }
   side = if @pier.allows(pose_for(@pier, star, earlier)) { earlier } else { earlier.other() }
   @task = :follow(Target { side, pose: pose_for(@pier, star, side), ticks_to_set })
+  @side = side_of(@task, @pose, @side)
 }
 
 pub fn Mount.park(edit self) { @task = :park }
@@ -113,7 +130,7 @@ pub fn Mount.tick(edit self) {
   // Tracking goes on undisturbed for as long as the star is up and the pier is clear.
   claim if old @is_tracking() and old @can_track_for(1) {
     @is_tracking()
-      and @side() == old @side()
+      and @side == old @side
       and @pose.dec_axis == old @pose.dec_axis
       and @pose.hour_axis == old @pose.hour_axis + turn_per_tick
   }
@@ -125,7 +142,7 @@ pub fn Mount.tick(edit self) {
   }
 
   pose = @pier.step_toward(@pose, goal_of(task, @pose))
-  self = Mount { pier: @pier, pose, task }
+  self = Mount { pier: @pier, pose, task, side: side_of(task, pose, @side) }
 }
 
 // Whether the mount still has the task that it had that many ticks ago. If it was stopped or
@@ -206,18 +223,12 @@ pub fn Mount.ticks_to_arrive(self) -> Int {
   ticks
 }
 
-// The sides meet at the pole, so only the target can say which one that is.
-pub fn Mount.side(self) -> Side {
-  if @pose.dec_axis == 0 and @task is :follow(target) { return target.side }
-  if @pose.dec_axis < 0 { :west } else { :east }
-}
-
 // Returns where the tube points.
 pub fn Mount.pointing(self) -> Pointing {
   claim if @is_tracking() { @aim() == result }
 
   Pointing {
-    hour_angle: angle.signed(@pose.hour_axis + hour_offset(@side())),
+    hour_angle: angle.signed(@pose.hour_axis + hour_offset(@side)),
     declination: toward_pole(@pier, quarter_turn - @pose.dec_axis.abs()),
   }
 }

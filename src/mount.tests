@@ -16,7 +16,7 @@ fn side_chosen(latitude_degrees: Int, wanted: Pointing) -> Side {
   var mount = mount_at(latitude_degrees)
   mount.follow(wanted, none)
   mount.run(mount.ticks_to_arrive())
-  mount.side()
+  mount.side
 }
 
 test "the side is the one that tracks for longest" {
@@ -68,13 +68,13 @@ test "the flip comes when it was predicted to, and ends on the same star" {
   ticks = degrees_to_flip * degree / turn_per_tick
   expect mount.ticks_to_flip() == ticks
   mount.run(ticks)
-  expect mount.is_tracking() and mount.side() == side and mount.ticks_to_flip() == 0
+  expect mount.is_tracking() and mount.side == side and mount.ticks_to_flip() == 0
 
   mount.tick()
   expect mount.is_slewing()
   flip_ticks = mount.ticks_to_arrive()
   mount.run(flip_ticks)
-  expect mount.is_tracking() and mount.side() != side
+  expect mount.is_tracking() and mount.side != side
   expect mount.pointing() == Pointing {
     hour_angle: angle.signed(wanted.hour_angle + (ticks + 1 + flip_ticks) * turn_per_tick),
     declination: wanted.declination,

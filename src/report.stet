@@ -74,7 +74,7 @@ fn position(observatory: Observatory) -> Text {
 
 // The side is the one that the mount is making for, so it goes with the times beside it.
 fn forecast(mount: Mount) -> Text {
-  side = if mount.task is :follow(target) { target.side } else { mount.side() }
+  side = if mount.task is :follow(target) { target.side } else { mount.side }
   [
     "side={side.name}",
     "slew_left={seconds(mount.ticks_to_arrive())}",
