@@ -240,6 +240,15 @@ test "a silent controller loses the shutter, however much others poll" with scen
   })
 }
 
+test "a silence limit that isn't a whole number of ticks is given in full" with scenarios {
+  with_server(["--silence", "1.25s"], () => {
+    wait(each(0ms, 20ms, 40ms, 60ms, 80ms))  // One of these is late in a tick.
+    expect ask("a", "control") == "ok"
+    wait(1130ms)  // `ask` itself takes a little over 100 ms.
+    expect ask("a", "open") == "ok shutter_left=20.0"
+  })
+}
+
 test "a line that's written wrongly doesn't break the silence, or close the connection"
     with scenarios {
   line = each("", "poll now", "goto 25 0", "expose 0", "rain")
