@@ -249,6 +249,24 @@ test "a silence limit that isn't a whole number of ticks is given in full" with 
   })
 }
 
+type SilenceMs = Int where 1000 <= it <= 3000
+
+test "a controller may be silent for its whole limit, and not for two ticks more" (
+  limit_ms: SilenceMs,
+  starts_after_ms: u8,
+) with scenarios {
+  limit = Duration.from_ms(limit_ms)
+  speed = each(1, 3)
+  with_server(["--silence", "{limit}", "--speed", "{speed}"], () => {
+    wait(Duration.from_ms(starts_after_ms))
+    expect ask("a", "control") == "ok"
+    wait(limit - 110ms)  // `ask` itself takes from 100 to 110 ms.
+    expect ask("a", "abort") == "ok"
+    wait(limit - 100ms + 200ms / speed)
+    expect ask("a", "abort") == "error not_in_control"
+  })
+}
+
 test "a line that's written wrongly doesn't break the silence, or close the connection"
     with scenarios {
   line = each("", "poll now", "goto 25 0", "expose 0", "rain")
