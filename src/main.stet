@@ -34,7 +34,7 @@ fn Options.site(self) -> Site {
 fn main() {
   options = cli.read<Options>("observatory")
   address = options.listen
-  max_silent_ticks = ticks.in_real_time(options.silence, options.speed)
+  max_silent_ticks = ticks.covering(options.silence * options.speed)
   observatory = Observatory(options.site(), options.start else Clock.now(), max_silent_ticks)
   with Shared = state.new(observatory, options.speed) {
     has_listened = listener.serve(

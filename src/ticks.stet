@@ -4,7 +4,7 @@ pub const tick: Duration = 100ms
 
 pub fn to_duration(ticks: Int) -> Duration { tick * ticks }
 
-// Rounds up, so that an exposure is never shorter than was asked.
+// Rounds up, so that an exposure or a silence limit is never shorter than was asked.
 pub fn covering(duration: Duration) -> Int { duration.micros().ceil_div(tick.micros()) }
 
 // How many times faster than real time the observatory runs. The limit leaves a core mostly idle.
