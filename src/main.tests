@@ -320,6 +320,15 @@ test "a controller that the server hangs up on loses the shutter at once" with s
   })
 }
 
+test "a degree sign in Latin-1 is a bad argument, and doesn't cost the exposure" with scenarios {
+  with_server(() => {
+    start_exposing()
+    reply = write_bytes("a", concat(["goto 5.5 20", [0xb0], "\n"]), 1s)
+    expect reply.bytes() == "error bad_arguments\n" and not reply.is_closed()
+    expect polled("exposure") == "running"
+  })
+}
+
 test "a controller that leaves closes the shutter at once" with scenarios {
   with_server(() => {
     open_up()
