@@ -64,3 +64,9 @@ expect parse([0xff]) fails :unknown_command
 test "no line makes the parser panic" (first: Text, second: Text) {
   _ = parse("{each("", "expose", "goto ", "goto 1:2:", "goto 1 1:2:")}{first} {second}") catch _ {}
 }
+
+// The server hangs up after `unknown_command`, so only the first word may cause that.
+test "whatever bytes follow a command's name, it's still a known command" (rest: List<u8>) {
+  name = each("poll", "goto", "goto 1", "expose", "rain")
+  _ = parse(concat([name, " ", rest])) catch problem { expect problem == :bad_arguments }
+}
