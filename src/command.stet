@@ -30,7 +30,8 @@ pub table Command.needs_control(self) -> Bool {
 pub type ParseError = unknown_command | bad_arguments
 
 pub fn parse(line: [u8]) -> Command fails ParseError {
-  words = (line.utf8() else fail ParseError.unknown_command).words().list()
+  text = line.utf8_lossy()  // A stray byte spoils only the word that it's in.
+  words = text.words().list()
   name = words.first() else fail ParseError.bad_arguments
   arguments = words[1..]
   command = match name {
