@@ -6,6 +6,7 @@ import ./command { Command, Star }
 import ./dome { Dome }
 import ./exposure { Exposure }
 import ./mount { Mount }
+import ./pier
 import ./shutter { CloseReason, Shutter }
 import ./sky { Pointing, Site }
 import ./ticks
@@ -40,6 +41,9 @@ pub type Observatory {
   pub readonly exposure: Exposure = :not_started,
   pub readonly is_raining: Bool = false,
 }
+  // The keep-out zone is the one for this site.
+  claim @mount.pier.latitude == @site.latitude
+
   // Nobody stays in control through a longer silence than is allowed.
   claim if @controller is some(controller) { controller.silent_ticks <= @max_silent_ticks }
 
@@ -68,6 +72,13 @@ pub type Observatory {
   }
 
 pub fn Observatory.new(site: Site, started: Moment, max_silent_ticks: Size) -> Observatory {
+  claim result.site == site and result.started == started
+  claim result.max_silent_ticks == max_silent_ticks
+
+  // It starts parked and shut, in dry weather, with nobody in control.
+  claim result.mount.pose == pier.parked and result.mount.task is :rest
+  claim result.shutter.travel == 0 and not result.is_raining and result.controller is none
+
   sidereal_time = site.sidereal_time(started)
   mount = Mount(site)
   dome = Dome.facing(slit_azimuth_for(mount))
