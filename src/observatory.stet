@@ -300,6 +300,13 @@ pub fn Observatory.disconnect(edit self, client: ClientId) {
   claim @mount == old @mount and @dome == old @dome and @is_raining == old @is_raining
   claim @shutter.travel == old @shutter.travel
 
+  // The next client learns what happened, and never takes a cut exposure for a whole one.
+  claim if old @is_controlled_by(client) {
+    @shutter.closed_by == (old @shutter.closed_by else CloseReason.disconnect)
+      and @exposure
+        == if old @exposure is :running(_) { :interrupted(:disconnect) } else { old @exposure }
+  }
+
   if @is_controlled_by(client) { @lose_control(:disconnect) }
 }
 
