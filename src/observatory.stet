@@ -348,6 +348,9 @@ pub fn Observatory.obey(edit self, client: ClientId, command: Command) fails Ref
   claim if old @is_controlled_by(client) { succeeds == (old self).can_carry_out(command) }
   claim if fails { self == Observatory { ..old self, controller: @controller } }
 
+  // The reason that a refusal gives is true.
+  claim if fails refusal { (old self).gives_cause_for(refusal, client, command) }
+
   // A command that's accepted does its job, and leaves the other parts alone.
   claim if succeeds {
     mount_obeyed(command, old @mount, @mount)
@@ -440,6 +443,27 @@ spec fn Observatory.can_carry_out(self, command: Command) -> Bool {
     :open => not @is_raining
     :expose(length) => @is_ready() and @mount.can_track_for(length)
     :poll | :control | :release | :stop | :close | :abort | :rain(_) => true
+  }
+}
+
+spec fn Observatory.gives_cause_for(
+  self,
+  refusal: Refusal,
+  client: ClientId,
+  command: Command,
+) -> Bool {
+  match (command, refusal) {
+    (_, :not_in_control) => not @is_controlled_by(client)
+    (:control, :control_taken) => @controller is some(other) and other.client != client
+    (:goto(star), :below_horizon) => @visibility_of(star) is :below_horizon
+    (:open, :raining) => @is_raining
+    (:goto(_) | :park | :expose(_), :exposing) => @exposure is :running(_)
+    (:expose(_), :not_tracking) => not @mount.is_tracking()
+    (:expose(_), :shutter_not_open) => not @shutter.is_open()
+    (:expose(_), :dome_turning) => @slit_error(@dome) > 0
+    (:expose(length), :flip_needed) => @mount.ticks_to_flip() is some(left) and left < length
+    (:expose(length), :star_sets) => @mount.ticks_to_set() is some(left) and left < length
+    else => false
   }
 }
 
