@@ -27,6 +27,17 @@ test "a shutter that's partly open cuts off two segments" {
   expect Dome.facing(0).blocked_share(looking_north(0.0), 0.2).is_near(2.0 * segment(0.5), 0.005)
 }
 
+// Turns the tube about its line of sight, which changes nothing about the light.
+fn rolled(sight: Beam, degrees: Int) -> Beam {
+  roll = angle.to_radians(degrees * degree)
+  Beam { ..sight, arm: sight.arm * roll.cos() + sight.direction.cross(sight.arm) * roll.sin() }
+}
+
+test "the share that's blocked is as accurate with the tube turned" {
+  blocked = Dome.facing(0).blocked_share(rolled(looking_north(0.0), 12), 0.075)
+  expect blocked.is_near(2.0 * segment(0.1875), 0.005)
+}
+
 test "nothing gets through a closed shutter, the back of the dome or the wall" {
   sight = looking_north(0.0)
   expect Dome.facing(0).blocked_share(sight, 0.0) == 1.0
