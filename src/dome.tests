@@ -38,6 +38,24 @@ test "the share that's blocked is as accurate with the tube turned" {
   expect blocked.is_near(2.0 * segment(0.1875), 0.005)
 }
 
+type Percent = Int where 0 <= it <= 100
+
+test "the share that's blocked is right to 0.005, wherever the leaves cut the aperture" (
+  off_center: Percent,
+  open_by: Percent,
+) {
+  east = F64(off_center) / 500.0
+  opening = F64(open_by) / 200.0
+  east_leaf = segment(min((opening / 2.0 - east) / 0.2, 1.0))
+  west_leaf = segment(min((opening / 2.0 + east) / 0.2, 1.0))
+  for degrees in 0..360 by 15 {
+    blocked = Dome.facing(0).blocked_share(rolled(looking_north(east), degrees), opening)
+
+    // A poll rounds it to three places, which may add 0.0005.
+    expect blocked.is_near(east_leaf + west_leaf, 0.0045)
+  }
+}
+
 test "nothing gets through a closed shutter, the back of the dome or the wall" {
   sight = looking_north(0.0)
   expect Dome.facing(0).blocked_share(sight, 0.0) == 1.0
