@@ -36,8 +36,9 @@ fn exit_point(origin: Vector, direction: Vector) -> Vector {
   origin + direction * distance
 }
 
-// Points that cover the aperture evenly, in a sunflower's spiral.
-const ray_count = 1000
+// Points that cover the aperture evenly, in a sunflower's spiral. It takes this many to get the
+// blocked share right to 0.005 at every angle.
+const ray_count = 5000
 
 const ray_offsets: List<Vec2<F64>> = List.filled_by(ray_count, index => {
   from_center = beam.aperture / 2.0 * ((F64(index) + 0.5) / F64(ray_count)).sqrt()
