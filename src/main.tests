@@ -113,6 +113,17 @@ test "the controller slews to a star, and anyone can watch" with scenarios {
   })
 }
 
+test "a slew halts partway if its star sets first" with scenarios {
+  with_server(() => {
+    expect ask("a", "control") == "ok"
+    expect ask("a", "goto 0.0005 0") == "ok side=east slew_left=6.8 flip_in=none sets_in=6.7"
+    wait(7s)
+    expect polled("mount") == "stopped"
+    expect polled("dec") == "69.90000"
+    expect ask("a", "expose 1") == "error not_tracking"
+  })
+}
+
 test "a mount that's stopped on the pole keeps its side and its coordinates" with scenarios {
   with_server(() => {
     expect ask("a", "control") == "ok"
