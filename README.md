@@ -66,7 +66,7 @@ A poll's angles are in degrees, with azimuth from north through east. Its durati
 | `ra`, `dec`, `alt`, `az` | Where the tube points now, with `ra` in hours |
 | `hour_axis`, `dec_axis` | The mount's axes, which are both 0 when it's parked |
 | `side` | `east` or `west`: the side of the pier that it's on or making for |
-| `slew_left`, `flip_in`, `sets_in` | The time until it arrives, flips, and loses the star to the horizon. The last two may be `none` |
+| `slew_left`, `flip_in`, `sets_in` | The time until the slew ends, the mount flips, and the star sets. The last two may be `none`. If the star sets first, the slew ends there, short of it |
 | `dome_az`, `dome_left` | Where the slit faces, and the time until it's in place |
 | `crossing_az`, `crossing_alt` | Where the line of sight meets the dome, seen from the dome's center |
 | `shutter`, `shutter_left` | `closed`, `opening`, `open` or `closing`, and the time until it stops |
@@ -84,13 +84,13 @@ A poll's angles are in degrees, with azimuth from north through east. Its durati
 ## What's proved, and what's tested
 Proved of the simulation, for any commands from any clients and any stretch of time:
 - **The pier.** The tube never enters the keep-out zone, even partway through a step of a slew or a flip. Of the sides that the zone allows, the mount picks the one whose hour axis starts further back.
-- **Pointing.** The mount makes for the coordinates that `goto` gave, and keeps to them through slews and flips until the star's predicted setting or the controller's next order. While it tracks, it points exactly at them. A mount that's stopped or parked stays still.
-- **Slews and flips.** Every slew and flip ends within 130 s, unless it's redirected. Tracking goes on until the zone's edge or the star's predicted setting, and the time until a flip is exact to the tick.
-- **Exposures.** An exposure starts exactly when the controller asks with everything ready, and it would end before the zone's edge and the star's predicted setting. While it runs, the shutter is open and the mount does nothing but track. It ends on time, unless the controller aborts it or the shutter closes, and it never resumes.
+- **Pointing.** The mount makes for the coordinates that `goto` gave, and keeps to them through slews and flips until the star's predicted setting or the controller's next order. While it tracks, it points exactly at them. A mount that's stopped or parked stays still, and stopping doesn't change its side.
+- **Slews and flips.** Every slew and flip arrives within 130 s, unless it's redirected or its star sets first. Tracking goes on until the zone's edge or the star's predicted setting, and the time until a flip is exact to the tick.
+- **Exposures.** An exposure starts exactly when the controller asks with everything ready, and it would end before the zone's edge and the star's predicted setting. While it runs, the shutter is open and the mount does nothing but track. It ends on time, unless the controller aborts it or the shutter closes, and it never resumes. One that's cut short is never called `done`.
 - **The shutter.** It's closing or closed whenever it's raining or nobody is in control, and closing takes at most 20 s. It opens again only when the controller sends `open` in dry weather.
 - **Silence.** A controller is dropped on the tick that takes its silence past the limit, and no sooner. Each of its commands breaks the silence, even one that's refused, and nobody else's does.
 - **Control.** Any other client can set the weather, and take control while it's free. Nothing else that it sends changes anything, and nor does its leaving.
-- **Commands.** The controller is refused only when one of that command's refusals in the table above applies, and a refusal changes nothing but its silence. A command that's accepted does its job to the mount, the shutter and the exposure, and no more.
+- **Commands.** The controller is refused only when one of that command's refusals in the table above applies, and the code that it gets is one that does. A refusal changes nothing but its silence. A command that's accepted does its job to the mount, the shutter and the exposure, and no more.
 - **The dome.** Each tick turns the slit toward where the line of sight is calculated to meet the dome, at full speed or the rest of the way. During a slew, that's the line that the tube is making for.
 
 The proofs stop at the trigonometry. They take its answers as given, and assume that it returns. Of setting times, only which stars never set is proved. They also stop at the simulation's edge: they start from a parsed command and a count of ticks, and end before the reply is written. They don't rule out a panic. Overflow and ranges are checked at run time.
@@ -98,8 +98,7 @@ The proofs stop at the trigonometry. They take its answers as given, and assume 
 Only tested:
 - The trigonometry: sidereal time, whether a star is up and when it sets, the line of sight, and the share of light blocked (to about 0.005).
 - That the zone keeps a solid tube 5 cm clear of a solid pier, and that a dome that has caught up blocks no light, even at the top, where it falls behind.
-- That a slew and the dome each arrive on the tick that was predicted.
-- Which code a refused controller gets.
-- Parsing, the options and the replies' text.
+- That a slew, the dome and the shutter each arrive on the tick that was predicted. That the dome catches up within ten minutes is checked on every poll.
+- Parsing, the options, turning `--silence` into ticks, and the replies' text.
 - That a malformed line doesn't break the silence, and that an idle connection is closed.
 - Telling connections apart, noticing a disconnection, and keeping step with the real clock.
