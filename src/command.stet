@@ -1,6 +1,7 @@
 // What a client can ask for, and how it's written.
 import ./angle { Bearing, Latitude }
 import ./exposure
+import ./jam { Part }
 import ./ticks
 
 pub data Star { right_ascension: Bearing, declination: Latitude }
@@ -17,10 +18,13 @@ pub type Command =
   | expose(exposure.Length)
   | abort
   | rain(is_raining: Bool)
+  | jam(Part)
+  | unjam(Part)
 
-// Anyone may make it rain, so that a test can do it behind the controller's back.
+// Anyone may make it rain or jam a part, so that a test can do it behind the controller's back.
 pub table Command.needs_control(self) -> Bool {
   :poll or :control or :rain(_) => false
+  :jam(_) or :unjam(_)          => false
   :release                      => true
   :goto(_) or :park or :stop    => true
   :open or :close               => true
@@ -46,6 +50,8 @@ pub fn parse(line: [u8]) -> Command fails ParseError {
     "expose" => parse_expose(arguments)
     "abort" => alone(:abort, arguments)
     "rain" => parse_rain(arguments)
+    "jam" => parse_jam(arguments)
+    "unjam" => parse_unjam(arguments)
     else => fail ParseError.unknown_command
   }
 
@@ -68,6 +74,16 @@ fn parse_rain(arguments: [Str]) -> Command? {
     ["off"] => :rain(false)
     else => none
   }
+}
+
+fn parse_jam(arguments: [Str]) -> Command? {
+  [name] = arguments else return none
+  :jam(try Part.from_name(name))
+}
+
+fn parse_unjam(arguments: [Str]) -> Command? {
+  [name] = arguments else return none
+  :unjam(try Part.from_name(name))
 }
 
 fn parse_goto(arguments: [Str]) -> Command? {

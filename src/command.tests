@@ -12,6 +12,7 @@ test "each word names its own command" {
     ("abort", Command.abort),
     ("rain on", Command.rain(true)),
     ("rain off", Command.rain(false)),
+    ("unjam dome", Command.unjam(:dome)),
   )
   expect parse(line) == command
   expect parse("{line} 1") fails :bad_arguments
@@ -55,6 +56,7 @@ test "an exposure's length is rounded up to a whole tick" {
   expect parse("expose {each("", "0", "-1", "-0.01", "nan", "inf", "1 2")}") fails :bad_arguments
 }
 
+expect parse("jam dome") == :jam(:dome)
 expect parse("park now") fails :bad_arguments
 expect parse("rain") fails :bad_arguments
 expect parse("") fails :bad_arguments
@@ -67,6 +69,6 @@ test "no line makes the parser panic" (first: Text, second: Text) {
 
 // The server hangs up after `unknown_command`, so only the first word may cause that.
 test "whatever bytes follow a command's name, it's still a known command" (rest: List<u8>) {
-  name = each("poll", "goto", "goto 1", "expose", "rain")
+  name = each("poll", "goto", "goto 1", "expose", "rain", "jam", "jam dome", "unjam")
   _ = parse(concat([name, " ", rest])) catch problem { expect problem == :bad_arguments }
 }

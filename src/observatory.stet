@@ -5,6 +5,7 @@ import ./beam
 import ./command { Command, Star }
 import ./dome { Dome }
 import ./exposure { Exposure }
+import ./jam { Jam, Part }
 import ./mount { Mount }
 import ./pier
 import ./shutter { CloseReason, Shutter }
@@ -24,6 +25,7 @@ pub type Refusal =
   | exposing
   | not_tracking
   | shutter_not_open
+  | dome_jammed
   | dome_turning
   | flip_needed
   | star_sets
@@ -40,6 +42,7 @@ pub type Observatory {
   pub readonly shutter: Shutter = Shutter(),
   pub readonly exposure: Exposure = :not_started,
   pub readonly is_raining: Bool = false,
+  pub readonly dome_jam: Jam = :off,
 }
   // The keep-out zone is the one for this site.
   claim @mount.pier.latitude == @site.latitude
@@ -106,9 +109,12 @@ fn Observatory.is_dome_in_place(self) -> Bool {
 const max_dome_ticks = 6000
 
 // Predicts how long the dome has left, by running it on a copy. Its goal moves with the sky, and
-// jumps if the mount flips or the star sets.
-pub fn Observatory.dome_ticks_left(self) -> Int {
-  claim (result == 0) == (@slit_error(@dome) == 0)
+// jumps if the mount flips or the star sets. A jammed dome has no prediction.
+pub fn Observatory.dome_ticks_left(self) -> Int? {
+  claim (result is none) == (@dome_jam is :on)
+  claim if result is some(count) { (count == 0) == (@slit_error(@dome) == 0) }
+
+  if @dome_jam is :on { return none }
 
   var future = copy self, count = 0
   while not future.is_dome_in_place() {
@@ -270,7 +276,7 @@ fn Observatory.tick(edit self) {
   @sidereal_time = angle.bearing(@sidereal_time + sky.turn_per_tick)
   @exposure = @exposure.after_tick()
   @mount.tick()
-  @dome.turn_toward(slit_azimuth_for(@mount))
+  if @dome_jam is not :on { @dome.turn_toward(slit_azimuth_for(@mount)) }
   @shutter.tick()
   @count_silence()
 }
@@ -417,6 +423,14 @@ pub fn Observatory.obey(edit self, client: ClientId, command: Command) fails Ref
       if is_raining { @close_shutter(:rain) }
       @is_raining = is_raining
     }
+    :jam(part) => @set_jam(part, :on)
+    :unjam(part) => @set_jam(part, :off)
+  }
+}
+
+fn Observatory.set_jam(edit self, part: Part, jam: Jam) {
+  match part {
+    :dome => @dome_jam = jam
   }
 }
 
@@ -442,7 +456,7 @@ spec fn Observatory.can_carry_out(self, command: Command) -> Bool {
     :park => not @exposure.is_running()
     :open => not @is_raining
     :expose(length) => @is_ready() and @mount.can_track_for(length)
-    :poll | :control | :release | :stop | :close | :abort | :rain(_) => true
+    :poll | :control | :release | :stop | :close | :abort | :rain(_) | :jam(_) | :unjam(_) => true
   }
 }
 
@@ -513,6 +527,7 @@ fn Observatory.exposure_refusal(self, length: exposure.Length) -> Refusal? {
   if @exposure.is_running() { return :exposing }
   if not @mount.is_tracking() { return :not_tracking }
   if not @shutter.is_open() { return :shutter_not_open }
+  if @dome_jam is :on { return :dome_jammed }
   if not @is_dome_in_place() { return :dome_turning }
   if @mount.ticks_to_flip() is some(available) and length > available { return :flip_needed }
   if @mount.ticks_to_set() is some(available) and length > available { return :star_sets }

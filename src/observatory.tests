@@ -95,7 +95,7 @@ test "the dome is in place when it was predicted to be" {
   var observatory = opened_at(each(32, -32) * degree)
   observatory.settle_on(observatory.star_at(each(-40, 40) * degree, 0))
   observatory.obey(owner, :park)
-  observatory.run(observatory.dome_ticks_left() - 1)
+  observatory.run((observatory.dome_ticks_left() else panic("it isn't jammed")) - 1)
   parked = opened_at(observatory.site.latitude)
   expect observatory.dome != parked.dome
   observatory.run(1)
@@ -188,7 +188,7 @@ test "no light is lost at the top of the dome, where the slit can't turn fast en
   observatory.obey(owner, :expose(2400))
   for _ in 0..2400 {
     observatory.run(1)
-    most_behind = max(most_behind, observatory.dome_ticks_left())
+    most_behind = max(most_behind, observatory.dome_ticks_left() else panic("it isn't jammed"))
     expect observatory.blocked() == 0.0
   }
 

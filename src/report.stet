@@ -18,7 +18,7 @@ pub fn accepted(observatory: Observatory, client: ClientId, command: Command) ->
     :goto(_) | :park => "ok {forecast(observatory.mount)}"
     :open | :close => "ok shutter_left={seconds(observatory.shutter.ticks_left())}"
     :expose(length) => "ok exposure_left={seconds(length)}"
-    :control | :release | :stop | :abort | :rain(_) => "ok"
+    :control | :release | :stop | :abort | :rain(_) | :jam(_) | :unjam(_) => "ok"
   }
 }
 
@@ -42,6 +42,7 @@ fn poll(observatory: Observatory, client: ClientId) -> Text {
     building(observatory),
     "exposure={exposure_state(observatory.exposure)}",
     "exposure_left={seconds(observatory.exposure.ticks_left())}",
+    "dome_jam={observatory.dome_jam.name}",
   ].join(" ")
 }
 

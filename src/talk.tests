@@ -1,0 +1,105 @@
+// Exchanges that need exact times, which a scene in main.tests can't give, since each of its
+// commands takes about a tick. Times are the observatory's, from its start.
+import time
+import ./angle { degree }
+import ./observatory { Observatory }
+import ./sky { Site }
+import ./state { Shared }
+import ./ticks
+
+const owner: ClientId = ClientId(1)
+const watcher: ClientId = ClientId(2)
+
+// The default site, on the night of main.tests.
+fn night() -> Observatory {
+  start = time.parse("2027-01-08T06:16:00Z") else panic("it's a time")
+  Observatory(Site { latitude: 32 * degree, longitude: -1116 * degree / 10 }, start, 864_000)
+}
+
+with Shared = state.new(night(), 1)
+
+fn ask(client: ClientId, line: Str) -> Text { answer(client, command.parse(line)) }
+
+fn send(client: ClientId, line: Str) { expect ask(client, line).starts_with("ok") }
+
+fn skip_to(elapsed: Duration) {
+  state.at_present(observatory => observatory.advance_to(ticks.covering(elapsed)))
+}
+
+fn start_observing() {
+  for line in ["control", "open", "goto 5 10"] { send(owner, line) }
+}
+
+fn polled(name: Str) -> Text {
+  reply = ask(watcher, "poll")
+  word = reply.words().first_where(word => word.starts_with("{name}="))
+    else panic("no {name} in {reply}")
+  word.trim_prefix("{name}=")
+}
+
+fn expect_polled(fields: Str) {
+  for field in fields.words() {
+    (name, _) = field.cut('=')
+    expect "{name}={polled(name)}" == field
+  }
+}
+
+fn number(name: Str) -> F64 { polled(name).to_float() else panic("{name} isn't a number") }
+
+fn expect_angle(name: Str, degrees: F64) { expect number(name).is_near(degrees, 0.01) }
+
+fn expect_share(name: Str, share: F64) { expect number(name).is_near(share, 0.005) }
+
+fn jam_the_dome_in_an_exposure(seconds: Int) {
+  start_observing()
+  skip_to(100s)
+  expect ask(watcher, "poll").ends_with("dome_jam=off")
+  send(owner, "expose {seconds}")
+  expect ask(watcher, "jam dome") == "ok"
+}
+
+test "an exposure goes on while the tube drifts behind a jammed dome" {
+  jam_the_dome_in_an_exposure(3600)
+  for elapsed in [100s, 1900s, 3700s] {
+    skip_to(elapsed)
+    expect_polled("dome_jam=on dome_left=none mount=tracking")
+    expect_angle("dome_az", 165.24)
+    if elapsed == 1900s { expect_polled("blocked=0.000") }
+  }
+
+  expect_polled("exposure=done")
+  expect_share("blocked", 0.560)
+  expect ask(owner, "expose 10") == "error dome_jammed"
+}
+
+test "a dome that's freed catches up by itself" {
+  jam_the_dome_in_an_exposure(3600)
+  skip_to(3100s)
+  expect ask(watcher, "unjam dome") == "ok"
+  expect_share("blocked", 0.302)
+  expect_polled("dome_jam=off dome_left=6.0")
+
+  skip_to(3110s)
+  expect_polled("blocked=0.000 exposure=running")
+  skip_to(3700s)
+  expect_polled("exposure=done")
+  send(owner, "expose 10")
+}
+
+test "rain closes the shutter of a jammed dome" {
+  jam_the_dome_in_an_exposure(600)
+  skip_to(200s)
+  send(watcher, "rain on")
+  skip_to(220s)
+  expect_polled("shutter=closed closed_by=rain exposure=interrupted_by_rain")
+  expect ask(owner, "expose 10") == "error shutter_not_open"
+}
+
+test "a jammed dome refuses an exposure even with its slit in place, but isn't the first reason" {
+  jam_the_dome_in_an_exposure(10)
+  expect ask(owner, "expose 10") == "error exposing"
+  send(owner, "abort")
+  for line in ["expose 10", "expose 86400"] { expect ask(owner, line) == "error dome_jammed" }
+  send(owner, "goto 6 10")
+  expect ask(owner, "expose 10") == "error not_tracking"
+}
