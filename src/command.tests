@@ -13,6 +13,7 @@ test "each word names its own command" {
     ("rain on", Command.rain(true)),
     ("rain off", Command.rain(false)),
     ("unjam dome", Command.unjam(:dome)),
+    ("unjam mount", Command.unjam(:mount)),
   )
   expect parse(line) == command
   expect parse("{line} 1") fails :bad_arguments

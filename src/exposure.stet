@@ -9,6 +9,7 @@ pub type Exposure =
   | done
   | aborted                   // by the controller
   | interrupted(CloseReason)  // by the shutter
+  | interrupted_by_jam        // of the mount
 
 pub fn Exposure.is_running(self) -> Bool { self is :running(_) }
 

@@ -20,6 +20,7 @@ pub data Controller { client: ClientId, silent_ticks: Size = 0 }
 pub type Refusal =
   | not_in_control
   | control_taken
+  | mount_jammed
   | below_horizon
   | raining
   | exposing
@@ -43,6 +44,7 @@ pub type Observatory {
   pub readonly exposure: Exposure = :not_started,
   pub readonly is_raining: Bool = false,
   pub readonly dome_jam: Jam = :off,
+  pub readonly mount_jam: Jam = :off,
 }
   // The keep-out zone is the one for this site.
   claim @mount.pier.latitude == @site.latitude
@@ -403,6 +405,7 @@ pub fn Observatory.obey(edit self, client: ClientId, command: Command) fails Ref
     :goto(star) => @go_to(star)
     :park => {
       if @exposure.is_running() { fail Refusal.exposing }
+      if @mount_jam is :on { fail Refusal.mount_jammed }
       @mount.park()
     }
     :stop => {
@@ -431,6 +434,14 @@ pub fn Observatory.obey(edit self, client: ClientId, command: Command) fails Ref
 fn Observatory.set_jam(edit self, part: Part, jam: Jam) {
   match part {
     :dome => @dome_jam = jam
+    :mount => {
+      if jam is :on {
+        if @exposure.is_running() { @exposure = :interrupted_by_jam }
+        @mount.stop()
+      }
+
+      @mount_jam = jam
+    }
   }
 }
 
@@ -441,6 +452,7 @@ fn Observatory.take_control(edit self, client: ClientId) fails Refusal {
 
 fn Observatory.go_to(edit self, star: Star) fails Refusal {
   if @exposure.is_running() { fail Refusal.exposing }
+  if @mount_jam is :on { fail Refusal.mount_jammed }
   hour_angle = angle.signed(@sidereal_time - star.right_ascension)
   pointing = Pointing { hour_angle, declination: star.declination }
   match @site.visibility(pointing) {

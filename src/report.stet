@@ -43,6 +43,7 @@ fn poll(observatory: Observatory, client: ClientId) -> Text {
     "exposure={exposure_state(observatory.exposure)}",
     "exposure_left={seconds(observatory.exposure.ticks_left())}",
     "dome_jam={observatory.dome_jam.name}",
+    "mount_jam={observatory.mount_jam.name}",
   ].join(" ")
 }
 
@@ -117,6 +118,7 @@ fn exposure_state(exposure: Exposure) -> Text {
     :done => "done"
     :aborted => "aborted"
     :interrupted(reason) => "interrupted_by_{reason.name}"
+    :interrupted_by_jam => "interrupted_by_jam"
   }
 }
 

@@ -53,7 +53,7 @@ fn expect_share(name: Str, share: F64) { expect number(name).is_near(share, 0.00
 fn jam_the_dome_in_an_exposure(seconds: Int) {
   start_observing()
   skip_to(100s)
-  expect ask(watcher, "poll").ends_with("dome_jam=off")
+  expect ask(watcher, "poll").ends_with("dome_jam=off mount_jam=off")
   send(owner, "expose {seconds}")
   expect ask(watcher, "jam dome") == "ok"
 }
@@ -102,4 +102,35 @@ test "a jammed dome refuses an exposure even with its slit in place, but isn't t
   for line in ["expose 10", "expose 86400"] { expect ask(owner, line) == "error dome_jammed" }
   send(owner, "goto 6 10")
   expect ask(owner, "expose 10") == "error not_tracking"
+}
+
+test "a mount that jams in a slew halts, and waits for an order once it's freed" {
+  start_observing()
+  skip_to(10s)
+  expect ask(watcher, "jam mount") == "ok"
+  halted = "mount=stopped hour_axis=-30.00000 dec_axis=30.00000 sets_in=none"
+  expect_polled("{halted} mount_jam=on")
+  for line in ["goto 5 10", "goto 18 -60", "park"] {
+    expect ask(owner, line) == "error mount_jammed"
+  }
+
+  expect ask(watcher, "park") == "error not_in_control"
+  expect ask(owner, "expose 10") == "error not_tracking"
+  skip_to(20s)
+  expect ask(watcher, "unjam mount") == "ok"
+  skip_to(100s)
+  expect_polled("{halted} mount_jam=off")
+  send(owner, "goto 5 10")
+}
+
+test "a jammed mount gives up its parking, and still takes a stop" {
+  start_observing()
+  skip_to(10s)
+  send(owner, "park")
+  skip_to(15s)
+  send(watcher, "jam mount")
+  if each(true, false) { expect ask(owner, "stop") == "ok" }
+  send(watcher, "unjam mount")
+  skip_to(100s)
+  expect_polled("mount=stopped hour_axis=-15.00000 dec_axis=15.00000 shutter=open")
 }
