@@ -1,7 +1,7 @@
 // What a client can ask for, and how it's written.
 import ./angle { Bearing, Latitude }
 import ./exposure
-import ./jam { Part }
+import ./jam { Delay, Part }
 import ./ticks
 
 pub data Star { right_ascension: Bearing, declination: Latitude }
@@ -18,13 +18,13 @@ pub type Command =
   | expose(exposure.Length)
   | abort
   | rain(is_raining: Bool)
-  | jam(Part)
+  | jam(part: Part, delay: Delay?)
   | unjam(Part)
 
 // Anyone may make it rain or jam a part, so that a test can do it behind the controller's back.
 pub table Command.needs_control(self) -> Bool {
   :poll or :control or :rain(_) => false
-  :jam(_) or :unjam(_)          => false
+  :jam(_, _) or :unjam(_)       => false
   :release                      => true
   :goto(_) or :park or :stop    => true
   :open or :close               => true
@@ -64,8 +64,11 @@ fn alone(command: Command, arguments: [Str]) -> Command? {
 
 fn parse_expose(arguments: [Str]) -> Command? {
   [seconds] = arguments else return none
-  duration = try Duration.from_float_seconds(try seconds.to_float())
-  :expose(try exposure.Length.of(ticks.covering(duration)))
+  :expose(try exposure.Length.of(try parse_ticks(seconds)))
+}
+
+fn parse_ticks(seconds: Str) -> Int? {
+  ticks.covering(try Duration.from_float_seconds(try seconds.to_float()))
 }
 
 fn parse_rain(arguments: [Str]) -> Command? {
@@ -77,8 +80,11 @@ fn parse_rain(arguments: [Str]) -> Command? {
 }
 
 fn parse_jam(arguments: [Str]) -> Command? {
-  [name] = arguments else return none
-  :jam(try Part.from_name(name))
+  match arguments {
+    [name] => :jam(try Part.from_name(name), none)
+    [name, seconds] => :jam(try Part.from_name(name), try Delay.of(try parse_ticks(seconds)))
+    else => none
+  }
 }
 
 fn parse_unjam(arguments: [Str]) -> Command? {

@@ -57,7 +57,16 @@ test "an exposure's length is rounded up to a whole tick" {
   expect parse("expose {each("", "0", "-1", "-0.01", "nan", "inf", "1 2")}") fails :bad_arguments
 }
 
-expect parse("jam dome") == :jam(:dome)
+test "a jam is at once, or after a time that's read as an exposure's is" {
+  part = each(Part.all)
+  expect parse("jam {part.name}") == :jam(part, none)
+  expect parse("jam {part.name} 0.3") == :jam(part, 3)
+  expect parse("jam {part.name} 0.001") == :jam(part, 1)
+  expect parse("jam {part.name} 600.01") == :jam(part, 6001)
+  wrong = each("0", "-1", "-0.01", "nan", "inf", "1e300", "1 2", "on")
+  expect parse("jam {part.name} {wrong}") fails :bad_arguments
+}
+
 expect parse("park now") fails :bad_arguments
 expect parse("rain") fails :bad_arguments
 expect parse("") fails :bad_arguments

@@ -440,6 +440,49 @@ test "an exposure that's cut short says why" with scenarios {
   })
 }
 
+test "a jam that's written wrongly changes nothing, and leaves the connection open" with scenarios {
+  with_server(() => {
+    expect ask("b", "jam dome 1000") == "ok"
+    for line in [
+      "jam", "jam shutter", "jam dome 0", "jam dome -1", "jam dome 5 5", "unjam", "unjam dome 5",
+      "unjam shutter",
+    ] {
+      reply = write_bytes("b", "{line}\n", 1s)
+      expect reply.bytes() == "error bad_arguments\n" and not reply.is_closed()
+      expect number(ask("b", "poll"), "dome_jam") > 990.0 and polled("mount_jam") == "off"
+    }
+  })
+}
+
+test "jams outlast connections and controllers, and don't keep the shutter open" with scenarios {
+  with_server(() => {
+    start_exposing()
+    expect ask("a", "jam mount 5") == "ok"
+    expect ask("b", "jam dome") == "ok"
+    close("a")
+    close("b")
+    wait(21s)
+    expect ask("c", "control") == "ok"
+    expect ask("c", "park") == "error mount_jammed"
+    reply = ask("c", "poll")
+    expect reply.contains("shutter=closed shutter_left=0.0 closed_by=disconnect")
+    expect reply.contains("dome_jam=on mount_jam=on")
+  })
+}
+
+test "a jam wins a race with an order to move, and with a later jam" with scenarios {
+  with_server(() => {
+    expect ask("a", "control") == "ok"
+    requests = [("a", "goto 5 10"), ("b", "jam mount"), ("c", "jam mount 60"), ("d", "unjam dome")]
+    _ = simulate(only: [], () => tasks.map(requests, ((client, line)) => ask(client, line)))
+    expect polled("mount_jam") == "on"
+    halted_at = polled("dec_axis")
+    expect ask("b", "unjam mount") == "ok"
+    wait(10s)
+    expect polled("dec_axis") == halted_at and polled("sets_in") == "none"
+  })
+}
+
 test "a line that isn't a command closes the connection" with scenarios {
   with_server(() => {
     unknown = write_bytes("a", "hello\npoll\n", 1s)

@@ -118,13 +118,19 @@ pub fn Observatory.dome_ticks_left(self) -> Int? {
 
   if @dome_jam is :on { return none }
 
-  var future = copy self, count = 0
-  while not future.is_dome_in_place() {
-    invariant if count == 0 { future == self } else { count > 0 and not @is_dome_in_place() }
+  // Only these two are copied, so that a waiting jam gives no warning.
+  var mount = copy @mount, slit = copy @dome, count = 0
+  while slit.azimuth != slit_azimuth_for(mount) {
+    invariant if count == 0 {
+      mount == @mount and slit == @dome
+    } else {
+      count > 0 and not @is_dome_in_place()
+    }
 
     // Every poll runs this while the other clients wait, so it mustn't go on forever.
     if count >= max_dome_ticks { panic("the dome catches up within ten minutes") }
-    future.tick()
+    mount.tick()
+    slit.turn_toward(slit_azimuth_for(mount))
     count += 1
   }
 
@@ -281,6 +287,10 @@ fn Observatory.tick(edit self) {
   if @dome_jam is not :on { @dome.turn_toward(slit_azimuth_for(@mount)) }
   @shutter.tick()
   @count_silence()
+
+  // These come last, so that a part works for the whole of its time before it jams.
+  @set_jam(:dome, @dome_jam.after_tick())
+  @set_jam(:mount, @mount_jam.after_tick())
 }
 
 fn Observatory.count_silence(edit self) {
@@ -426,8 +436,15 @@ pub fn Observatory.obey(edit self, client: ClientId, command: Command) fails Ref
       if is_raining { @close_shutter(:rain) }
       @is_raining = is_raining
     }
-    :jam(part) => @set_jam(part, :on)
+    :jam(part, delay) => @set_jam(part, @jam_of(part).after_order(delay))
     :unjam(part) => @set_jam(part, :off)
+  }
+}
+
+fn Observatory.jam_of(self, part: Part) -> Jam {
+  match part {
+    :dome => @dome_jam
+    :mount => @mount_jam
   }
 }
 
@@ -468,7 +485,8 @@ spec fn Observatory.can_carry_out(self, command: Command) -> Bool {
     :park => not @exposure.is_running()
     :open => not @is_raining
     :expose(length) => @is_ready() and @mount.can_track_for(length)
-    :poll | :control | :release | :stop | :close | :abort | :rain(_) | :jam(_) | :unjam(_) => true
+    :poll | :control | :release | :stop | :close | :abort | :rain(_) | :jam(_, _) | :unjam(_) =>
+      true
   }
 }
 

@@ -181,6 +181,40 @@ test "the countdowns come true during a flip" {
   observatory.expect_true_countdowns()
 }
 
+test "a waiting jam gives no warning, and then does just what an immediate one would" (
+  latitude: Latitude,
+  destination: Destination,
+  part: Part,
+  wait: u8,
+) {
+  var immediate = opened_at(latitude)
+  immediate.obey(owner, :goto(immediate.star_for(destination))) catch :below_horizon {}
+  delay = 4 * Int(wait) + 1
+  var timed = copy immediate
+  timed.obey(stranger, :jam(part, delay))
+  for ticks in [0, delay - 1] {
+    timed.run(ticks)
+    immediate.run(ticks)
+    expect timed.mount == immediate.mount and timed.dome == immediate.dome
+    expect timed.dome_ticks_left() == immediate.dome_ticks_left()
+    expect timed.exposure_refusal(600) == immediate.exposure_refusal(600)
+  }
+
+  timed.run(1)
+  immediate.run(1)
+  immediate.obey(stranger, :jam(part, none))
+  expect timed == immediate
+}
+
+test "a silence that runs out on the tick that the mount jams gets the blame" {
+  var observatory = opened_at(32 * degree, max_silent_ticks: 2000)
+  observatory.settle_on(observatory.star_at(30 * degree, 0))
+  observatory.obey(owner, :expose(hour))
+  observatory.obey(stranger, :jam(:mount, 2001))
+  observatory.run(2001)
+  expect observatory.exposure == :interrupted(:silence) and observatory.mount_jam == :on
+}
+
 test "no light is lost at the top of the dome, where the slit can't turn fast enough" {
   var observatory = opened_at(32 * degree), most_behind = 0
   top = through_the_top(observatory.site)

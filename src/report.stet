@@ -5,6 +5,7 @@ import ./beam
 import ./command { Command }
 import ./dome
 import ./exposure { Exposure }
+import ./jam { Jam }
 import ./mount { Mount }
 import ./observatory { ClientId, Observatory, Refusal }
 import ./pier
@@ -18,7 +19,7 @@ pub fn accepted(observatory: Observatory, client: ClientId, command: Command) ->
     :goto(_) | :park => "ok {forecast(observatory.mount)}"
     :open | :close => "ok shutter_left={seconds(observatory.shutter.ticks_left())}"
     :expose(length) => "ok exposure_left={seconds(length)}"
-    :control | :release | :stop | :abort | :rain(_) | :jam(_) | :unjam(_) => "ok"
+    :control | :release | :stop | :abort | :rain(_) | :jam(_, _) | :unjam(_) => "ok"
   }
 }
 
@@ -42,8 +43,8 @@ fn poll(observatory: Observatory, client: ClientId) -> Text {
     building(observatory),
     "exposure={exposure_state(observatory.exposure)}",
     "exposure_left={seconds(observatory.exposure.ticks_left())}",
-    "dome_jam={observatory.dome_jam.name}",
-    "mount_jam={observatory.mount_jam.name}",
+    "dome_jam={jam_state(observatory.dome_jam)}",
+    "mount_jam={jam_state(observatory.mount_jam)}",
   ].join(" ")
 }
 
@@ -119,6 +120,14 @@ fn exposure_state(exposure: Exposure) -> Text {
     :aborted => "aborted"
     :interrupted(reason) => "interrupted_by_{reason.name}"
     :interrupted_by_jam => "interrupted_by_jam"
+  }
+}
+
+fn jam_state(jam: Jam) -> Text {
+  match jam {
+    :off => "off"
+    :waiting(ticks_left) => seconds(ticks_left)
+    :on => "on"
   }
 }
 

@@ -106,8 +106,14 @@ test "a jammed dome refuses an exposure even with its slit in place, but isn't t
 
 test "a mount that jams in a slew halts, and waits for an order once it's freed" {
   start_observing()
+  is_timed = each(true, false)
+  if is_timed {
+    expect ask(watcher, "jam mount 10") == "ok"
+    expect_polled("slew_left=26.7 mount_jam=10.0")
+  }
+
   skip_to(10s)
-  expect ask(watcher, "jam mount") == "ok"
+  if not is_timed { expect ask(watcher, "jam mount") == "ok" }
   halted = "mount=stopped hour_axis=-30.00000 dec_axis=30.00000 sets_in=none"
   expect_polled("{halted} mount_jam=on")
   for line in ["goto 5 10", "goto 18 -60", "park"] {
@@ -133,4 +139,58 @@ test "a jammed mount gives up its parking, and still takes a stop" {
   send(watcher, "unjam mount")
   skip_to(100s)
   expect_polled("mount=stopped hour_axis=-15.00000 dec_axis=15.00000 shutter=open")
+}
+
+test "an exposure that finishes just as the mount jams is done" {
+  start_observing()
+  skip_to(100s)
+  send(watcher, "jam mount 60")
+  send(owner, "expose 60")
+  skip_to(160s)
+  expect_polled("exposure=done mount=stopped")
+  expect_angle("hour_axis", -74.35)
+}
+
+test "an exposure that the mount's jam will cut short is accepted, and then says so" {
+  start_observing()
+  skip_to(100s)
+  send(watcher, "jam mount 59.9")
+  send(owner, "expose 60")
+  skip_to(160s)
+  expect_polled("exposure=interrupted_by_jam shutter=open closed_by=none")
+  expect ask(owner, "expose 10") == "error not_tracking"
+}
+
+test "a mount that jams in a flip halts, and the dome turns to face it" {
+  start_observing()
+  send(owner, "goto 6.5 32")
+  send(watcher, "jam mount 3010.2")
+  skip_to(3100s)
+  expect_polled("mount=stopped side=west dome_left=0.0 blocked=0.000")
+  expect_angle("hour_axis", 54.80)
+  expect_angle("dec_axis", -17.80)
+}
+
+test "a jam replaces one that's waiting, leaves one that has begun, and outlasts its client" {
+  start_observing()
+  send(watcher, "jam dome 50")
+  skip_to(10s)
+  send(watcher, "jam dome 100")
+  send(watcher, "jam mount")
+  state.at_present(observatory => observatory.disconnect(watcher))
+  skip_to(60s)
+  expect ask(owner, "poll").contains("dome_jam=50.0 mount_jam=on")
+
+  send(owner, "jam mount 5")
+  send(owner, "unjam dome")
+  for elapsed in [61s, 200s] {
+    skip_to(elapsed)
+    expect ask(owner, "poll").contains("dome_jam=off mount_jam=on")
+  }
+}
+
+test "the longest wait for a jam counts down like any other" {
+  send(watcher, "jam dome 1152921504606")
+  skip_to(1500ms)
+  expect_polled("dome_jam=1152921504604.5")
 }
