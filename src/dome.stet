@@ -38,7 +38,7 @@ fn exit_point(origin: Vector, direction: Vector) -> Vector {
 
 // Points that cover the aperture evenly, in a sunflower's spiral. It takes this many to get the
 // blocked share right to 0.005 at every angle.
-const ray_count = 5000
+pub const ray_count = 5000
 
 const ray_offsets: List<Vec2<F64>> = List.filled_by(ray_count, index => {
   from_center = beam.aperture / 2.0 * ((F64(index) + 0.5) / F64(ray_count)).sqrt()
@@ -49,6 +49,10 @@ const ray_offsets: List<Vec2<F64>> = List.filled_by(ray_count, index => {
 // Returns the share of the light that the building stops, from 0 to 1. The shutter's two leaves
 // part from the slit's middle, and `opening` is the share of its width that they've uncovered.
 pub fn Dome.blocked_share(self, sight: Beam, opening: F64) -> F64 {
+  F64(@blocked_rays(sight, opening)) / F64(ray_count)
+}
+
+pub fn Dome.blocked_rays(self, sight: Beam, opening: F64) -> Int {
   azimuth = angle.to_radians(@azimuth)
   forward = vec3(azimuth.sin(), azimuth.cos(), 0.0)
   sideways = vec3(azimuth.cos(), -azimuth.sin(), 0.0)
@@ -60,5 +64,5 @@ pub fn Dome.blocked_share(self, sight: Beam, opening: F64) -> F64 {
       and point.dot(sideways).abs() < opening * slit_width / 2.0
   })
 
-  F64(ray_count - passing) / F64(ray_count)
+  ray_count - passing
 }

@@ -82,7 +82,7 @@ test "a poll of the parked telescope gives every field" with scenarios {
         "hour_axis=0.00000 dec_axis=0.00000 side=east slew_left=0.0 flip_in=none sets_in=none",
         "dome_az=8.64733 dome_left=0.0 crossing_az=8.64733 crossing_alt=57.85358",
         "shutter=closed shutter_left=0.0 closed_by=startup rain=off blocked=1.000",
-        "exposure=none exposure_left=0.0 dome_jam=off mount_jam=off",
+        "exposure=none exposure_left=0.0 dome_jam=off mount_jam=off exposure_blocked=none",
       ].join(" ")
   })
 }
@@ -387,8 +387,9 @@ test "an exposure waits for the mount, the shutter and the dome, and then counts
     wait(5s)
     expect 4.0 < number(ask("a", "poll"), "exposure_left") < 5.0
     wait(5s)
-    expect ask("a", "poll")
-      .ends_with("blocked=0.000 exposure=done exposure_left=0.0 dome_jam=off mount_jam=off")
+    expect ask("a", "poll").ends_with(
+      "blocked=0.000 exposure=done exposure_left=0.0 dome_jam=off mount_jam=off exposure_blocked=0.000"
+    )
   })
 }
 

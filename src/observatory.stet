@@ -4,7 +4,7 @@ import ./angle { Bearing }
 import ./beam
 import ./command { Command, Star }
 import ./dome { Dome }
-import ./exposure { Exposure }
+import ./exposure { Exposure, Loss }
 import ./jam { Jam, Part }
 import ./mount { Mount }
 import ./pier
@@ -42,6 +42,7 @@ pub type Observatory {
   pub readonly dome: Dome,
   pub readonly shutter: Shutter = Shutter(),
   pub readonly exposure: Exposure = :not_started,
+  pub readonly loss: Loss = Loss {},  // of the latest exposure
   pub readonly is_raining: Bool = false,
   pub readonly dome_jam: Jam = :off,
   pub readonly mount_jam: Jam = :off,
@@ -282,15 +283,28 @@ fn Observatory.tick(edit self) {
 
   @elapsed_ticks += 1
   @sidereal_time = angle.bearing(@sidereal_time + sky.turn_per_tick)
-  @exposure = @exposure.after_tick()
   @mount.tick()
   if @dome_jam is not :on { @dome.turn_toward(slit_azimuth_for(@mount)) }
   @shutter.tick()
+  if @exposure.is_running() { @count_loss() }
+  @exposure = @exposure.after_tick()
   @count_silence()
 
   // These come last, so that a part works for the whole of its time before it jams.
   @set_jam(:dome, @dome_jam.after_tick())
   @set_jam(:mount, @mount_jam.after_tick())
+}
+
+fn Observatory.count_loss(edit self) {
+  @loss.ticks += 1
+
+  // Tracing rays costs far more than the rest of a tick. An exposure has an open shutter and a star
+  // that's up, so a slit that's in place blocks none of them.
+  if @is_dome_in_place() { return }
+  @loss.blocked_rays += @dome.blocked_rays(
+    beam.of_pose(@mount.pier, @mount.pose),
+    @shutter.opening(),
+  )
 }
 
 fn Observatory.count_silence(edit self) {
@@ -425,6 +439,7 @@ pub fn Observatory.obey(edit self, client: ClientId, command: Command) fails Ref
     :expose(length) => {
       if @exposure_refusal(length) is some(refusal) { fail refusal }
       @exposure = :running(length)
+      @loss = Loss {}
     }
     :abort => @abort_exposure()
     :open => {

@@ -226,7 +226,24 @@ test "no light is lost at the top of the dome, where the slit can't turn fast en
     expect observatory.blocked() == 0.0
   }
 
-  expect most_behind > 400
+  expect most_behind > 400 and observatory.loss.share() == 0.0
+}
+
+test "an exposure's loss is the mean of what a poll at each of its ticks would call blocked" {
+  set_time_limit(120s)
+  (latitude, hour_angle, declination) = each((32, 5, 10), (-60, 0, -30), (80, 70, 0))
+  var observatory = opened_at(latitude * degree), total = 0.0
+  observatory.settle_on(observatory.star_at(hour_angle * degree, declination * degree))
+  observatory.obey(owner, :expose(hour))
+  observatory.obey(stranger, :jam(:dome, 100))
+  for count in 1..=hour {
+    observatory.run(1)
+    total += observatory.blocked()
+    expect observatory.loss.share().is_near(total / F64(count), 1e-9)
+    if count == hour - 1000 { observatory.obey(stranger, :unjam(:dome)) }
+  }
+
+  expect observatory.exposure == :done and total > 100.0
 }
 
 type Step =
@@ -234,6 +251,8 @@ type Step =
   | point(hour_degrees: i8, declination: Latitude)
   | expose(minutes: u8)
   | reopen
+  | jam(part: Part, seconds: u8)
+  | unjam(Part)
   | send(is_owner: Bool, command: Command)
   | hang_up(is_owner: Bool)
 
@@ -248,21 +267,29 @@ fn Observatory.take_step(edit self, step: Step) {
       @obey(owner, :control)
       @obey(owner, :open)
     }
+    :jam(part, seconds) => @obey(stranger, :jam(part, jam.Delay.of(10 * Int(seconds))))
+    :unjam(part) => @obey(stranger, :unjam(part))
     :send(is_owner, command) => @obey(if is_owner { owner } else { stranger }, command)
     :hang_up(is_owner) => @disconnect(if is_owner { owner } else { stranger })
   }
 }
 
-test "whatever clients do, an exposure sees the sky and the dome ends up shut" (
+test "whatever clients do, only a jammed dome costs an exposure light, and it ends up shut" (
   latitude: Latitude,
   steps: List<Step>,
 ) {
   set_time_limit(120s)
-  var observatory = opened_at(latitude, max_silent_ticks: 3000)
+  var observatory = opened_at(latitude, max_silent_ticks: 3000), has_dome_jammed = false
   for step in steps {
+    was_exposing = observatory.exposure.is_running()
     observatory.take_step(step) catch _ {}  // A refusal is fine.
-    if observatory.exposure.is_running() {
-      expect observatory.blocked() == 0.0 and observatory.sight().direction.z > -1e-6
+    is_exposing = observatory.exposure.is_running()
+    if is_exposing and not was_exposing { has_dome_jammed = false }
+    if was_exposing and observatory.dome_jam is :on { has_dome_jammed = true }
+    if is_exposing { expect observatory.sight().direction.z > -1e-6 }
+    if not has_dome_jammed {
+      expect observatory.loss.share() == 0.0
+      if is_exposing { expect observatory.blocked() == 0.0 }
     }
   }
 

@@ -45,6 +45,7 @@ fn poll(observatory: Observatory, client: ClientId) -> Text {
     "exposure_left={seconds(observatory.exposure.ticks_left())}",
     "dome_jam={jam_state(observatory.dome_jam)}",
     "mount_jam={jam_state(observatory.mount_jam)}",
+    "exposure_blocked={lost_share(observatory)}",
   ].join(" ")
 }
 
@@ -121,6 +122,10 @@ fn exposure_state(exposure: Exposure) -> Text {
     :interrupted(reason) => "interrupted_by_{reason.name}"
     :interrupted_by_jam => "interrupted_by_jam"
   }
+}
+
+fn lost_share(observatory: Observatory) -> Text {
+  if observatory.exposure is :not_started { "none" } else { observatory.loss.share().to_fixed(3) }
 }
 
 fn jam_state(jam: Jam) -> Text {

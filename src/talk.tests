@@ -53,7 +53,7 @@ fn expect_share(name: Str, share: F64) { expect number(name).is_near(share, 0.00
 fn jam_the_dome_in_an_exposure(seconds: Int) {
   start_observing()
   skip_to(100s)
-  expect ask(watcher, "poll").ends_with("dome_jam=off mount_jam=off")
+  expect ask(watcher, "poll").ends_with("dome_jam=off mount_jam=off exposure_blocked=none")
   send(owner, "expose {seconds}")
   expect ask(watcher, "jam dome") == "ok"
 }
@@ -64,12 +64,16 @@ test "an exposure goes on while the tube drifts behind a jammed dome" {
     skip_to(elapsed)
     expect_polled("dome_jam=on dome_left=none mount=tracking")
     expect_angle("dome_az", 165.24)
-    if elapsed == 1900s { expect_polled("blocked=0.000") }
+    if elapsed == 1900s { expect_polled("blocked=0.000 exposure_blocked=0.000") }
   }
 
   expect_polled("exposure=done")
   expect_share("blocked", 0.560)
+  expect_share("exposure_blocked", 0.106)
+  lost = polled("exposure_blocked")
   expect ask(owner, "expose 10") == "error dome_jammed"
+  skip_to(4000s)
+  expect polled("exposure_blocked") == lost
 }
 
 test "a dome that's freed catches up by itself" {
@@ -77,13 +81,16 @@ test "a dome that's freed catches up by itself" {
   skip_to(3100s)
   expect ask(watcher, "unjam dome") == "ok"
   expect_share("blocked", 0.302)
+  expect_share("exposure_blocked", 0.041)
   expect_polled("dome_jam=off dome_left=6.0")
 
   skip_to(3110s)
   expect_polled("blocked=0.000 exposure=running")
   skip_to(3700s)
   expect_polled("exposure=done")
+  expect_share("exposure_blocked", 0.034)
   send(owner, "expose 10")
+  expect_polled("exposure_blocked=0.000")
 }
 
 test "rain closes the shutter of a jammed dome" {
@@ -91,8 +98,17 @@ test "rain closes the shutter of a jammed dome" {
   skip_to(200s)
   send(watcher, "rain on")
   skip_to(220s)
-  expect_polled("shutter=closed closed_by=rain exposure=interrupted_by_rain")
+  expect_polled("shutter=closed closed_by=rain exposure=interrupted_by_rain exposure_blocked=0.000")
   expect ask(owner, "expose 10") == "error shutter_not_open"
+}
+
+test "however an exposure is cut short, it keeps the share that it had lost by then" {
+  jam_the_dome_in_an_exposure(3600)
+  skip_to(3100s)
+  lost = polled("exposure_blocked")
+  send(owner, each("abort", "stop", "close", "release", "rain on", "jam mount"))
+  skip_to(3700s)
+  expect polled("exposure_blocked") == lost and lost != "0.000"
 }
 
 test "a jammed dome refuses an exposure even with its slit in place, but isn't the first reason" {
