@@ -40,8 +40,9 @@ pub fn connect() -> Client {
 fn disconnect(id: ClientId) { at_present(observatory => observatory.disconnect(id)) }
 
 // Keeps the simulation going between commands, so that none of them has much catching up to do.
+// At the highest speed, each of these steps takes about 8 ms of an exposure behind a jammed dome.
 pub fn keep_time() {
-  while tasks.sleep(1s) is :woke {
+  while tasks.sleep(100ms) is :woke {
     at_present(_ => {})
   }
 }

@@ -40,6 +40,23 @@ fn observe_through_a_flip(port: net.Port) {
   ask_until(client, "poll", "mount=tracking ra=8.500000 dec=60.00000")
 }
 
+// This is the most work that a tick can be, since every one of them traces the light.
+fn expose_behind_a_jammed_dome(port: net.Port) {
+  client = net.connect("127.0.0.1", port)
+  for line in ["control", "open", "goto 8.5 10"] { ask_until(client, line, "ok") }
+  ask_until(client, "expose 5000", "ok")
+  started = Clock.monotonic()
+  ask_until(client, "jam dome", "ok")
+
+  // Nobody polls meanwhile. A server that fell behind would have to catch up before it replied.
+  _ = tasks.sleep(5100ms)
+  reply = ask(client, "poll")
+  if Clock.monotonic() - started > 6s { panic("the server didn't keep up") }
+  if not reply.contains("exposure=done") or reply.contains("exposure_blocked=0.000") {
+    panic("the exposure went wrong: {reply}")
+  }
+}
+
 fn poll_in_a_crowd(port: net.Port) {
   _ = tasks.map_index(200, _ => {
     replies = ask(net.connect("127.0.0.1", port), "poll{" ".repeat(250)}", 50)
@@ -64,6 +81,7 @@ fn main() {
 
   observe_through_a_flip(port)  // Its client hangs up at the end.
   ask_until(net.connect("127.0.0.1", port), "poll", "closed shutter_left=0.0 closed_by=disconnect")
+  expose_behind_a_jammed_dome(port)
   poll_in_a_crowd(port)
 
   // On Windows, :term is a kill.
