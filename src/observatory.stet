@@ -61,12 +61,23 @@ pub type Observatory {
     @shutter.is_open() and @mount.is_tracking() and @mount.can_track_for(ticks_left)
   }
 
+  // A jammed part never moves. The mount is left with no task, so freeing it doesn't move it
+  // either.
+  claim if @mount_jam is :on { @mount.task is :rest }
+  claim every method {
+    (old @dome_jam is not :on or @dome == old @dome)
+      and (old @mount_jam is not :on or @mount == old @mount)
+  }
+
   // The shutter never reopens by itself. `obey` says which command opens it.
   claim every method except [obey] {
     if not old @shutter.is_told_to_open() {
       not @shutter.is_told_to_open() and @shutter.travel <= old @shutter.travel
     }
   }
+
+  // Only time finishes an exposure.
+  claim every method except [tick, advance_to] { @exposure is not :done or old @exposure is :done }
 
   // The settings never change, and no client can move the clock.
   claim every method {
@@ -84,6 +95,7 @@ pub fn Observatory.new(site: Site, started: Moment, max_silent_ticks: Size) -> O
   // It starts parked and shut, in dry weather, with nobody in control.
   claim result.mount.pose == pier.parked and result.mount.task is :rest
   claim result.shutter.travel == 0 and not result.is_raining and result.controller is none
+  claim result.dome_jam is :off and result.mount_jam is :off and result.exposure is :not_started
 
   sidereal_time = site.sidereal_time(started)
   mount = Mount(site)
@@ -97,13 +109,13 @@ fn slit_azimuth_for(mount: Mount) -> Bearing {
 }
 
 // How far a dome's slit is from where this mount needs it.
-spec fn Observatory.slit_error(self, of: Dome) -> Int {
-  sight = beam.of_pose(@mount.pier, if @mount.is_slewing() { @mount.goal() } else { @mount.pose })
+spec fn slit_error(mount: Mount, of: Dome) -> Int {
+  sight = beam.of_pose(mount.pier, if mount.is_slewing() { mount.goal() } else { mount.pose })
   angle.signed(beam.azimuth(dome.crossing(sight)) - of.azimuth).abs()
 }
 
 fn Observatory.is_dome_in_place(self) -> Bool {
-  claim result == (@slit_error(@dome) == 0)
+  claim result == (slit_error(@mount, @dome) == 0)
 
   @dome.azimuth == slit_azimuth_for(@mount)
 }
@@ -115,7 +127,7 @@ const max_dome_ticks = 6000
 // jumps if the mount flips or the star sets. A jammed dome has no prediction.
 pub fn Observatory.dome_ticks_left(self) -> Int? {
   claim (result is none) == (@dome_jam is :on)
-  claim if result is some(count) { (count == 0) == (@slit_error(@dome) == 0) }
+  claim if result is some(count) { (count == 0) == (slit_error(@mount, @dome) == 0) }
 
   if @dome_jam is :on { return none }
 
@@ -195,11 +207,30 @@ spec fn Observatory.has_run_since(self, was: Observatory) -> Bool {
   @is_raining == was.is_raining
     and @max_silent_ticks == was.max_silent_ticks
     and @sidereal_time == (was.sidereal_time + passed * sky.turn_per_tick).floor_mod(angle.turn)
-    and @mount.has_kept_to_task(was.mount, passed)
+    and has_counted_down(was.dome_jam, @dome_jam, passed)
+    and has_counted_down(was.mount_jam, @mount_jam, passed)
+    and (was.dome_jam is not :on or @dome == was.dome)
+    and @has_driven_mount(was, passed)
     and (@star() is none or @star() == was.star())
     and @has_counted_silence(was, passed)
     and @has_moved_shutter(was, passed)
     and @has_timed_exposure(was, passed)
+}
+
+// A waiting jam begins when its time is up, and no sooner. Time neither jams nor frees otherwise.
+spec fn has_counted_down(was: Jam, now: Jam, passed: Int) -> Bool {
+  :waiting(delay) = was else return now == was
+  if passed < delay { now is :waiting(left) and left == delay - passed } else { now is :on }
+}
+
+// The mount keeps to its task until it jams. One that was stopped or parked stays still even then.
+spec fn Observatory.has_driven_mount(self, was: Observatory, passed: Int) -> Bool {
+  if @mount_jam is not :on or was.mount.task is :rest {
+    return @mount.has_kept_to_task(was.mount, passed)
+  }
+
+  was_parked = was.mount.task is :park and was.mount.pose == pier.parked
+  @mount.task is :rest and (not was_parked or @mount.pose == pier.parked)
 }
 
 // Every tick counts toward the controller's silence, and it's dropped just when that passes the
@@ -228,21 +259,36 @@ spec fn Observatory.has_moved_shutter(self, was: Observatory, passed: Int) -> Bo
   @shutter.closed_by == :silence and @shutter.travel == max(widest - (passed - dropped_after), 0)
 }
 
-// No flip or slew ever disturbs an exposure, and only the controller's silence cuts one short. One
-// that has ended never resumes.
+// No flip or slew ever disturbs an exposure, and only the controller's silence or the mount's jam
+// cuts one short. One that has ended never resumes, and its loss stands.
 spec fn Observatory.has_timed_exposure(self, was: Observatory, passed: Int) -> Bool {
-  :running(length) = was.exposure else return @exposure == was.exposure
+  :running(length) = was.exposure else return @exposure == was.exposure and @loss == was.loss
+  working = if was.mount_jam is :waiting(delay) { min(delay, length) } else { length }
   has_only_tracked = @mount.pose.dec_axis == was.mount.pose.dec_axis
     and @mount.pose.hour_axis == was.mount.pose.hour_axis + passed * sky.turn_per_tick
-  if passed <= length and @controller is not none and not has_only_tracked { return false }
+  if passed <= working and @controller is not none and not has_only_tracked { return false }
 
   earlier = was.controller else return false
   dropped_after = was.max_silent_ticks - earlier.silent_ticks + 1
-  if passed < min(length, dropped_after) {
+  ends_after = min(working, dropped_after)
+  if @loss.ticks != was.loss.ticks + min(passed, ends_after) { return false }
+  if passed < ends_after {
     return @exposure is :running(left) and left == length - passed
   }
 
-  if length <= dropped_after { @exposure is :done } else { @exposure is :interrupted(:silence) }
+  if ends_after == length { return @exposure is :done }
+  if ends_after == dropped_after {
+    @exposure is :interrupted(:silence)
+  } else {
+    @exposure is :interrupted_by_jam
+  }
+}
+
+// What a tick makes of a mount that doesn't jam.
+spec fn ticked(mount: Mount) -> Mount {
+  var later = copy mount
+  later.tick()
+  later
 }
 
 fn Observatory.tick(edit self) {
@@ -252,8 +298,16 @@ fn Observatory.tick(edit self) {
   // A slew never stalls.
   claim if old @mount.is_slewing() { @mount.max_slew_ticks() < old @mount.max_slew_ticks() }
 
-  // A mount that has reached its star stays on it, until the pier or the horizon is in the way.
-  claim if old @mount.is_tracking() and old @mount.can_track_for(1) { @mount.is_tracking() }
+  // A mount that has reached its star stays on it, until the pier or the horizon is in the way, or
+  // it jams.
+  claim if old @mount.is_tracking() and old @mount.can_track_for(1) {
+    @mount.is_tracking() or @mount_jam is :on
+  }
+
+  // A waiting jam lets the mount work to the end of its last tick.
+  spec moved = ticked(old @mount)
+  claim @mount.pose == moved.pose and @mount.side == moved.side
+  claim @mount_jam is :on or @mount == moved
 
   // Every tick counts toward the controller's silence, and time gives control to nobody.
   claim if @controller is some(now) {
@@ -267,27 +321,45 @@ fn Observatory.tick(edit self) {
     @controller is not none
   }
 
-  // The slit gets 0.4 degrees nearer to the line of sight, or reaches it. During a slew, that's
-  // the line that the tube is making for.
-  claim @slit_error(@dome) == max(@slit_error(old @dome) - 4 * angle.degree / 10, 0)
+  // Unless it's jammed, the slit gets 0.4 degrees nearer to the line of sight, or reaches it.
+  // During a slew, that's the line that the tube is making for.
+  claim if old @dome_jam is not :on {
+    slit_error(moved, @dome) == max(slit_error(moved, old @dome) - 4 * angle.degree / 10, 0)
+  }
 
   // A closing shutter gets nearer to shut with every tick.
   claim if not old @shutter.is_told_to_open() { @shutter.travel == max(old @shutter.travel - 1, 0) }
 
-  // No flip or slew ever disturbs an exposure, and only the controller's silence cuts one short.
+  // No flip or slew ever disturbs an exposure, and only silence or a jammed mount cuts one short.
   claim if old @exposure is :running(ticks_left) {
     @mount.pose.hour_axis == old @mount.pose.hour_axis + sky.turn_per_tick
       and @mount.pose.dec_axis == old @mount.pose.dec_axis
-      and (@exposure.ticks_left() == ticks_left - 1 or @controller is none)
+      and (@exposure.ticks_left() == ticks_left - 1 or @controller is none or @mount_jam is :on)
+  }
+
+  // Nobody is told that an exposure is done unless it ran to its last tick, on a mount that worked.
+  claim if @exposure is :done and old @exposure is not :done {
+    old @exposure is :running(1) and old @mount_jam is not :on
+  }
+
+  // An exposure loses the rays that are blocked, on each tick that the slit is out of place.
+  claim if old @exposure is :running(_) {
+    @loss.blocked_rays - old @loss.blocked_rays
+      == if slit_error(moved, @dome) == 0 {
+        0
+      } else {
+        @dome.blocked_rays(beam.of_pose(@mount.pier, @mount.pose), @shutter.opening())
+      }
   }
 
   @elapsed_ticks += 1
   @sidereal_time = angle.bearing(@sidereal_time + sky.turn_per_tick)
+  was_exposing = @exposure.is_running()
+  @exposure = @exposure.after_tick()
   @mount.tick()
   if @dome_jam is not :on { @dome.turn_toward(slit_azimuth_for(@mount)) }
   @shutter.tick()
-  if @exposure.is_running() { @count_loss() }
-  @exposure = @exposure.after_tick()
+  if was_exposing { @count_loss() }
   @count_silence()
 
   // These come last, so that a part works for the whole of its time before it jams.
@@ -331,6 +403,7 @@ pub fn Observatory.disconnect(edit self, client: ClientId) {
   claim if old @is_controlled_by(client) { @controller is none }
   claim @mount == old @mount and @dome == old @dome and @is_raining == old @is_raining
   claim @shutter.travel == old @shutter.travel
+  claim @dome_jam == old @dome_jam and @mount_jam == old @mount_jam and @loss == old @loss
 
   // The next client learns what happened, and never takes a cut exposure for a whole one.
   claim if old @is_controlled_by(client) {
@@ -345,12 +418,12 @@ pub fn Observatory.disconnect(edit self, client: ClientId) {
 // Carries out a command. Even one that's refused shows that its client is alive, so the caller has
 // to keep the change that a failure leaves.
 pub fn Observatory.obey(edit self, client: ClientId, command: Command) fails Refusal {
-  // A watcher can make it rain, and take control while it's free. Nothing else that it sends has
-  // any effect.
+  // A watcher can make it rain, jam or free a part, and take control while it's free. Nothing else
+  // that it sends has any effect.
   claim if not old @is_controlled_by(client) {
     match command {
       :poll => succeeds and self == old self
-      :rain(true) => succeeds and @controller == old @controller
+      :rain(true) | :jam(_, _) | :unjam(_) => succeeds and @controller == old @controller
       :rain(false) => succeeds and self == Observatory { ..old self, is_raining: false }
       :control if old @controller is none => {
         succeeds and self == Observatory { ..old self, controller: Controller { client } }
@@ -362,7 +435,9 @@ pub fn Observatory.obey(edit self, client: ClientId, command: Command) fails Ref
 
   // Only time moves the tube and the dome, and only the controller says where.
   claim @mount.pose == old @mount.pose and @dome == old @dome
-  claim if not old @is_controlled_by(client) { @mount == old @mount }
+  claim if not old @is_controlled_by(client) and command is not :jam(:mount, none) {
+    @mount == old @mount
+  }
 
   // Nobody else can take control away, or break the controller's silence for it.
   claim if old @controller is some(was) and was.client != client { @controller == was }
@@ -388,6 +463,10 @@ pub fn Observatory.obey(edit self, client: ClientId, command: Command) fails Ref
     mount_obeyed(command, old @mount, @mount)
       and shutter_obeyed(command, old @shutter, @shutter)
       and camera_obeyed(command, old @exposure, @exposure)
+      and jam_obeyed(command, :dome, old @dome_jam, @dome_jam)
+      and jam_obeyed(command, :mount, old @mount_jam, @mount_jam)
+      and @loss
+        == if command is :expose(_) { Loss { ticks: 0, blocked_rays: 0 } } else { old @loss }
   }
 
   // The mount makes for the very coordinates that `goto` gave, and is told when they'll set.
@@ -496,8 +575,10 @@ fn Observatory.go_to(edit self, star: Star) fails Refusal {
 
 spec fn Observatory.can_carry_out(self, command: Command) -> Bool {
   match command {
-    :goto(star) => not @exposure.is_running() and @visibility_of(star) is not :below_horizon
-    :park => not @exposure.is_running()
+    :goto(star) => not @exposure.is_running()
+      and @mount_jam is not :on
+      and @visibility_of(star) is not :below_horizon
+    :park => not @exposure.is_running() and @mount_jam is not :on
     :open => not @is_raining
     :expose(length) => @is_ready() and @mount.can_track_for(length)
     :poll | :control | :release | :stop | :close | :abort | :rain(_) | :jam(_, _) | :unjam(_) =>
@@ -514,12 +595,15 @@ spec fn Observatory.gives_cause_for(
   match (command, refusal) {
     (_, :not_in_control) => not @is_controlled_by(client)
     (:control, :control_taken) => @controller is some(other) and other.client != client
-    (:goto(star), :below_horizon) => @visibility_of(star) is :below_horizon
+    (:goto(_) | :park, :mount_jammed) => @mount_jam is :on and @is_controlled_by(client)
+    (:goto(star), :below_horizon) =>
+      @visibility_of(star) is :below_horizon and @mount_jam is not :on
     (:open, :raining) => @is_raining
     (:goto(_) | :park | :expose(_), :exposing) => @exposure is :running(_)
     (:expose(_), :not_tracking) => not @mount.is_tracking()
     (:expose(_), :shutter_not_open) => not @shutter.is_open()
-    (:expose(_), :dome_turning) => @slit_error(@dome) > 0
+    (:expose(_), :dome_jammed) => @dome_jam is :on
+    (:expose(_), :dome_turning) => slit_error(@mount, @dome) > 0 and @dome_jam is not :on
     (:expose(length), :flip_needed) => @mount.ticks_to_flip() is some(left) and left < length
     (:expose(length), :star_sets) => @mount.ticks_to_set() is some(left) and left < length
     else => false
@@ -535,7 +619,7 @@ spec fn mount_obeyed(command: Command, was: Mount, now: Mount) -> Bool {
   match command {
     :goto(_) => now.task is :follow(_)
     :park => now.task is :park
-    :stop => now.task is :rest
+    :stop | :jam(:mount, none) => now.task is :rest and now.side == was.side
     else => now == was
   }
 }
@@ -549,7 +633,18 @@ spec fn camera_obeyed(command: Command, was: Exposure, now: Exposure) -> Bool {
   if command is :expose(length) { return now == :running(length) }
   if was is not :running(_) { return now == was }
   if reason_to_close(command) is some(reason) { return now == :interrupted(reason) }
+  if command is :jam(:mount, none) { return now is :interrupted_by_jam }
   if command is :abort | :stop { now is :aborted } else { now == was }
+}
+
+spec fn jam_obeyed(command: Command, part: Part, was: Jam, now: Jam) -> Bool {
+  match command {
+    :jam(named, delay) if named == part and was is not :on => {
+      if delay is some(count) { now == :waiting(count) } else { now is :on }
+    }
+    :unjam(named) if named == part => now is :off
+    else => now == was
+  }
 }
 
 spec fn reason_to_close(command: Command) -> CloseReason? {
@@ -565,7 +660,8 @@ spec fn Observatory.is_ready(self) -> Bool {
   not @exposure.is_running()
     and @mount.is_tracking()
     and @shutter.is_open()
-    and @slit_error(@dome) == 0
+    and @dome_jam is not :on
+    and slit_error(@mount, @dome) == 0
 }
 
 fn Observatory.exposure_refusal(self, length: exposure.Length) -> Refusal? {
