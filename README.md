@@ -1,6 +1,6 @@
 # Telescope and Dome
 
-A simulated observatory, for testing observing software in daylight. Clients send coordinates and exposure lengths over TCP. The server chooses a side of the pier, predicts and makes flips, and keeps the dome's slit in front of the off-center tube. Rain or a silent controller closes the shutter.
+A simulated observatory, for testing observing software in daylight. Clients send coordinates and exposure lengths over TCP. The server chooses a side of the pier, predicts and makes flips, and keeps the dome's slit in front of the off-center tube. Rain or a silent controller closes the shutter, and a test can jam the dome or the mount.
 
 ## Running it
     stet build
@@ -42,17 +42,19 @@ Send one command on a line of up to 256 bytes, and get one line back: `ok` or `e
 |-|-|-|
 | `poll` | Reports the fields below | |
 | `rain on`, `rain off` | Sets the weather | |
+| `jam dome`, `jam mount` | Jams that part at once. With `SECONDS` after it, the part works for that much longer first | |
+| `unjam dome`, `unjam mount` | Frees the part, and cancels any jam that's waiting for it | |
 | `control` | Makes this connection the controller | `control_taken` |
 | `release` | Gives up control, and closes the shutter | |
-| `goto RA DEC` | Slews to a star and tracks it. RA is in hours and DEC in degrees, as `5.5` or `05:30:00` | `exposing`, `below_horizon` |
-| `park` | Points at the pole, with the counterweight down | `exposing` |
+| `goto RA DEC` | Slews to a star and tracks it. RA is in hours and DEC in degrees, as `5.5` or `05:30:00` | `exposing`, `mount_jammed`, `below_horizon` |
+| `park` | Points at the pole, with the counterweight down | `exposing`, `mount_jammed` |
 | `stop` | Halts the mount, and aborts any exposure | |
 | `open` | Opens the shutter | `raining` |
 | `close` | Closes the shutter, which interrupts any exposure | |
-| `expose SECONDS` | Starts an exposure | `exposing`, `not_tracking`, `shutter_not_open`, `dome_turning`, `flip_needed`, `star_sets` |
+| `expose SECONDS` | Starts an exposure | `exposing`, `not_tracking`, `shutter_not_open`, `dome_jammed`, `dome_turning`, `flip_needed`, `star_sets` |
 | `abort` | Aborts any exposure | |
 
-Anyone may send the first three, and the rest are refused with `not_in_control` unless the controller sends them. A command that's written wrongly gets `bad_arguments`. After `unknown_command`, `line_too_long` or `server_full`, the server hangs up.
+Anyone may send the first five, and the rest are refused with `not_in_control` unless the controller sends them. If several refusals apply, the first that's listed is given. A command that's written wrongly gets `bad_arguments`. After `unknown_command`, `line_too_long` or `server_full`, the server hangs up.
 
 The controller has to send a command, such as `poll`, within each `--silence`. If it doesn't, or it disconnects, it loses control and the shutter closes. After that or after rain, the shutter stays closed until a controller sends `open`.
 
@@ -67,13 +69,21 @@ A poll's angles are in degrees, with azimuth from north through east. Its durati
 | `hour_axis`, `dec_axis` | The mount's axes, which are both 0 when it's parked |
 | `side` | `east` or `west`: the side of the pier that it's on or making for |
 | `slew_left`, `flip_in`, `sets_in` | The time until the slew ends, the mount flips, and the star sets. The last two may be `none`. If the star sets first, the slew ends there, short of it |
-| `dome_az`, `dome_left` | Where the slit faces, and the time until it's in place |
+| `dome_az`, `dome_left` | Where the slit faces, and the time until it's in place, which is `none` while it's jammed |
 | `crossing_az`, `crossing_alt` | Where the line of sight meets the dome, seen from the dome's center |
 | `shutter`, `shutter_left` | `closed`, `opening`, `open` or `closing`, and the time until it stops |
 | `closed_by` | `startup`, `command`, `rain`, `silence`, `release`, `disconnect` or `none` |
 | `rain` | `on` or `off` |
 | `blocked` | The share of the light that the dome and shutter stop, from 0 to 1 |
-| `exposure`, `exposure_left` | `none`, `running`, `done`, `aborted` or `interrupted_by_` and a `closed_by` reason, and its time left |
+| `exposure`, `exposure_left` | `none`, `running`, `done`, `aborted`, `interrupted_by_jam` or `interrupted_by_` and a `closed_by` reason, and its time left |
+| `dome_jam`, `mount_jam` | `off`, `on`, or the time until a waiting jam begins |
+| `exposure_blocked` | The share of the latest exposure's light that was lost: the mean of `blocked` over the ticks that it has run. It's `none` before the first, and stays until the next one starts |
+
+### Jams
+The two parts jam separately, and a jam outlasts connections and controllers. A new `jam` replaces one that's waiting for that part, and changes nothing if it's already jammed. A waiting jam gives no warning: refusals and the other countdowns are as they'd be without it.
+
+- **A jammed dome** doesn't turn. A running exposure goes on while the tube drifts behind the slit's edge, but a new one is refused. Once freed, the dome catches up by itself.
+- **A jammed mount** halts where it is, and gives up its star or its parking, as after `stop`. A running exposure ends as `interrupted_by_jam`, unless it finishes just as the jam begins. Once freed, the mount waits for an order.
 
 ## The observatory
 - **The mount** is a German equatorial, whose axes slew at 3°/s. They cross 0.2 m east of the dome's center, 0.3 m south and 0.4 m up. The tube hangs 0.6 m from there, and has a 0.4 m aperture.
@@ -84,21 +94,25 @@ A poll's angles are in degrees, with azimuth from north through east. Its durati
 ## What's proved, and what's tested
 Proved of the simulation, for any commands from any clients and any stretch of time:
 - **The pier.** The tube never enters the keep-out zone, even partway through a step of a slew or a flip. Of the sides that the zone allows, the mount picks the one whose hour axis starts further back.
-- **Pointing.** The mount makes for the coordinates that `goto` gave, and keeps to them through slews and flips until the star's predicted setting or the controller's next order. While it tracks, it points exactly at them. A mount that's stopped or parked stays still, and stopping doesn't change its side.
-- **Slews and flips.** Every slew and flip arrives within 130 s, unless it's redirected or its star sets first. Tracking goes on until the zone's edge or the star's predicted setting, and the time until a flip is exact to the tick.
-- **Exposures.** An exposure starts exactly when the controller asks with everything ready, and it would end before the zone's edge and the star's predicted setting. While it runs, the shutter is open and the mount does nothing but track. It ends on time, unless the controller aborts it or the shutter closes, and it never resumes. One that's cut short is never called `done`.
+- **Pointing.** The mount makes for the coordinates that `goto` gave, and keeps to them through slews and flips until the star's predicted setting, the controller's next order or a jam. While it tracks, it points exactly at them. A mount that's stopped or parked stays still, and stopping doesn't change its side.
+- **Slews and flips.** Every slew and flip arrives within 130 s, unless it's redirected, the mount jams or its star sets first. Tracking goes on until the zone's edge, the star's predicted setting or the mount's jam, and the time until a flip is exact to the tick.
+- **Exposures.** An exposure starts exactly when the controller asks with everything ready, and it would end before the zone's edge and the star's predicted setting. While it runs, the shutter is open and the mount does nothing but track. It ends on time, unless the controller aborts it, the shutter closes or the mount jams, and it never resumes. One that's cut short is never called `done`.
 - **The shutter.** It's closing or closed whenever it's raining or nobody is in control, and closing takes at most 20 s. It opens again only when the controller sends `open` in dry weather.
 - **Silence.** A controller is dropped on the tick that takes its silence past the limit, and no sooner. Each of its commands breaks the silence, even one that's refused, and nobody else's does.
-- **Control.** Any other client can set the weather, and take control while it's free. Nothing else that it sends changes anything, and nor does its leaving.
+- **Control.** Any other client can set the weather, jam or free a part, and take control while it's free. Nothing else that it sends changes anything, and nor does its leaving.
 - **Commands.** The controller is refused only when one of that command's refusals in the table above applies, and the code that it gets is one that does. A refusal changes nothing but its silence. A command that's accepted does its job to the mount, the shutter and the exposure, and no more.
-- **The dome.** Each tick turns the slit toward where the line of sight is calculated to meet the dome, at full speed or the rest of the way. During a slew, that's the line that the tube is making for.
+- **The dome.** Unless it's jammed, each tick turns the slit toward where the line of sight is calculated to meet the dome, at full speed or the rest of the way. During a slew, that's the line that the tube is making for.
+- **Jams.** A jammed part never moves, and a mount that has jammed stays still until the controller sends it somewhere after it's freed. A waiting jam begins exactly on time, and until then the part works and the same commands are accepted. Only `jam` and `unjam` set, replace or clear one. The rules above for the pier and the shutter hold whatever is jammed or freed.
+- **Lost light.** The count starts from nothing with each exposure, covers just the ticks that it runs, and then stands until the next. It adds the rays that are blocked on each tick that the slit is out of place. That none are blocked on the other ticks is only tested.
 
 The proofs stop at the trigonometry. They take its answers as given, and assume that it returns. Of setting times, only which stars never set is proved. They also stop at the simulation's edge: they start from a parsed command and a count of ticks, and end before the reply is written. They don't rule out a panic. Overflow and ranges are checked at run time.
 
 Only tested:
 - The trigonometry: sidereal time, whether a star is up and when it sets, the line of sight, and the share of light blocked (to about 0.005).
 - That the zone keeps a solid tube 5 cm clear of a solid pier, and that a dome that has caught up blocks no light, even at the top, where it falls behind.
-- That a slew, the dome and the shutter each arrive on the tick that was predicted. That the dome catches up within ten minutes is checked on every poll.
+- That `exposure_blocked` is the mean of `blocked`, that an exposure during which the dome never jammed loses no light, and that the server keeps up with a jammed dome at `--speed 1000`.
+- That a waiting jam doesn't show in `dome_left`, and the order of the refusals.
+- That a slew, the dome and the shutter each arrive on the tick that was predicted. That a dome that isn't jammed catches up within ten minutes is checked on every poll.
 - Parsing, the options, turning `--silence` into ticks, and the replies' text.
 - That a malformed line doesn't break the silence, and that an idle connection is closed.
 - Telling connections apart, noticing a disconnection, and keeping step with the real clock.
