@@ -1,17 +1,21 @@
 # Notes
 
 ## Open questions
-None.
+The ticket for `offset` lists four refusals, but a few offsets that pass them would break a rule. Those are refused too, after the four. Is that what's wanted?
+1. **An offset that would take the tube into the keep-out zone, or across its corner,** gets `flip_needed` (rule 1). It needn't be close to a flip: the zone starts 10° sooner for an upright tube, so an arcsecond of declination can do it. The mount could flip instead when nothing is exposing, but the ticket promises the same side, and `tracking` throughout.
+2. **An offset that would bring a flip before a running exposure ends** gets `flip_needed` (rule 2). **One that would make the position set before then** gets `star_sets`, as the exposure itself would have. Otherwise the mount would stop, and a trailed frame would be called `done`. The offset could cut the exposure short instead, but the ticket says that it goes on.
 
 ## Rules that must always hold
-1. No move takes the tube through the pier's keep-out zone, whether it's a slew, tracking or a flip, and whatever is jammed or freed.
-2. An exposure is refused if a flip would be needed before it ends, so no flip ever ruins one.
+1. No move takes the tube through the pier's keep-out zone, whether it's a slew, tracking, an offset or a flip, and whatever is jammed or freed.
+2. An exposure is refused if a flip would be needed before it ends, and so is an offset that would bring one that soon, so no flip ever ruins one.
 3. Rain closes the shutter, and so does a controlling client that goes silent or goes away, whatever is jammed or freed.
 4. The shutter never reopens by itself. Only the controlling client opens it, and only when it's dry.
 5. Once the dome has caught up, its slit stays in front of the telescope, and none of the light is blocked, until the dome jams.
 6. Only one client is in control at a time, and nobody else can move the telescope.
 7. A jammed part never moves. A mount that has jammed stays still until the controller sends it somewhere after it's freed.
 8. An exposure that a jammed mount cut short is never called `done`, and one during which the dome never jammed loses no light.
+9. While the mount tracks, it points at the coordinates that `goto` gave plus the latest accepted offset, from the tick after that offset on, however many came before.
+10. A refused offset moves nothing, and leaves a running exposure alone.
 
 ## Other rules that a user would notice
 - Time moves in ticks of 0.1 s of the observatory's time. An exposure's length, or the wait before a jam, is read to the nearest microsecond, and rounded up to a whole tick.
@@ -27,6 +31,8 @@ None.
 - `slew_left` and `dome_left` allow for the sky's motion, a flip and the star's setting, and assume that no command or jam comes first.
 - During a slew, the dome turns straight to where it will be needed, so light may be blocked on the way.
 - Any well-formed command from the controller breaks its silence, even one that's refused. A malformed or unfinished line doesn't.
+- An offset is read to the nearest nanoarcsecond. Like the other commands' numbers, it may have an exponent, as in `1e-3`.
+- An offset moves the tube at once, and the dome follows from the next tick. So an `expose` in the same tick gets `dome_turning`.
 - A blank line gets `bad_arguments`, and the connection stays open.
 - A connection that sends nothing for a minute longer than the silence limit is closed.
 - `closed_by` keeps the first reason, if a second comes before the shutter is opened again.
