@@ -1,7 +1,8 @@
 // Angles are whole nanoarcseconds. That makes the mount's rules exact, so they can be proved, and
 // it's fine enough that rounding the sky's rate costs under 0.01 arcseconds a year.
 
-pub const degree = 3_600_000_000_000
+pub const arcsecond = 1_000_000_000
+pub const degree = 3600 * arcsecond
 pub const quarter_turn = 90 * degree
 pub const half_turn = 180 * degree
 pub const turn = 360 * degree

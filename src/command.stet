@@ -1,16 +1,31 @@
 // What a client can ask for, and how it's written.
-import ./angle { Bearing, Latitude }
+import ./angle { Bearing, Latitude, arcsecond }
 import ./exposure
 import ./jam { Delay, Part }
 import ./ticks
 
 pub data Star { right_ascension: Bearing, declination: Latitude }
 
+const max_shift = 300 * arcsecond
+
+pub type Shift = Int where -max_shift <= it <= max_shift
+
+pub data Offset { right_ascension: Shift, declination: Shift }
+
+// Returns none if the offset would take it past a pole.
+pub fn Star.shifted_by(self, offset: Offset) -> Star? {
+  Star {
+    right_ascension: angle.bearing(@right_ascension + offset.right_ascension),
+    declination: try Latitude.of(@declination + offset.declination),
+  }
+}
+
 pub type Command =
   | poll
   | control
   | release
   | goto(Star)
+  | offset(Offset)
   | park
   | stop
   | open
@@ -27,6 +42,7 @@ pub table Command.needs_control(self) -> Bool {
   :jam(_, _) or :unjam(_)       => false
   :release                      => true
   :goto(_) or :park or :stop    => true
+  :offset(_)                    => true
   :open or :close               => true
   :expose(_) or :abort          => true
 }
@@ -43,6 +59,7 @@ pub fn parse(line: [u8]) -> Command fails ParseError {
     "control" => alone(:control, arguments)
     "release" => alone(:release, arguments)
     "goto" => parse_goto(arguments)
+    "offset" => parse_offset(arguments)
     "park" => alone(:park, arguments)
     "stop" => alone(:stop, arguments)
     "open" => alone(:open, arguments)
@@ -100,6 +117,19 @@ fn parse_goto(arguments: [Str]) -> Command? {
     right_ascension: angle.bearing(try angle.from_degrees(hours * 15.0)),
     declination: try Latitude.of(try angle.from_degrees(try parse_coordinate(degrees_text))),
   })
+}
+
+fn parse_offset(arguments: [Str]) -> Command? {
+  [east, north] = arguments else return none
+  :offset(Offset { right_ascension: try parse_shift(east), declination: try parse_shift(north) })
+}
+
+fn parse_shift(arcseconds: Str) -> Shift? {
+  shift = (try arcseconds.to_float()) * F64(arcsecond)
+
+  // The limit comes before the rounding, which would let in a number that's just over it.
+  if shift.abs() > F64(max_shift) { return none }
+  Shift.of(try shift.round().to_int())
 }
 
 // Reads a decimal number, or one in sixtieths such as -05:23:28.1.

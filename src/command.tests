@@ -50,6 +50,24 @@ test "coordinates that aren't in the sky are refused" {
   expect parse("goto {arguments}") fails :bad_arguments
 }
 
+test "an offset is two decimal numbers of arcseconds, each up to 300" {
+  (text, shift) = each(
+    ("0", 0),
+    ("-0", 0),
+    ("+0.5", arcsecond / 2),
+    ("7.2", 72 * arcsecond / 10),
+    ("1e-3", arcsecond / 1000),
+    ("300", degree / 12),
+    ("-300.0", -degree / 12),
+  )
+  expect parse("offset {text} 0") == :offset(Offset { right_ascension: shift, declination: 0 })
+  expect parse("offset 0 {text}") == :offset(Offset { right_ascension: 0, declination: shift })
+
+  wrong = each("", "1 2", "300.0000000001", "-301", "1e300", "nan", "inf", "00:00:05", "5s")
+  expect parse("offset {wrong} 0") fails :bad_arguments
+  expect parse("offset 0 {wrong}") fails :bad_arguments
+}
+
 test "an exposure's length is rounded up to a whole tick" {
   expect parse("expose 0.3") == :expose(3)
   expect parse("expose 0.001") == :expose(1)
@@ -74,11 +92,24 @@ expect parse("PARK") fails :unknown_command
 expect parse([0xff]) fails :unknown_command
 
 test "no line makes the parser panic" (first: Text, second: Text) {
-  _ = parse("{each("", "expose", "goto ", "goto 1:2:", "goto 1 1:2:")}{first} {second}") catch _ {}
+  _ = parse(
+    "{each("", "expose", "offset ", "goto ", "goto 1:2:", "goto 1 1:2:")}{first} {second}"
+  ) catch _ {}
 }
 
 // The server hangs up after `unknown_command`, so only the first word may cause that.
 test "whatever bytes follow a command's name, it's still a known command" (rest: List<u8>) {
-  name = each("poll", "goto", "goto 1", "expose", "rain", "jam", "jam dome", "unjam")
+  name = each(
+    "poll",
+    "goto",
+    "goto 1",
+    "offset",
+    "offset 1",
+    "expose",
+    "rain",
+    "jam",
+    "jam dome",
+    "unjam",
+  )
   _ = parse(concat([name, " ", rest])) catch problem { expect problem == :bad_arguments }
 }

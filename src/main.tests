@@ -159,7 +159,9 @@ test "of clients that ask at once, just one gets control" with scenarios {
 test "only the controller may move the telescope" with scenarios {
   with_server(() => {
     expect ask("a", "control") == "ok"
-    for line in ["goto 6 30", "park", "stop", "release", "open", "close", "expose 1", "abort"] {
+    for line in [
+      "goto 6 30", "offset 1 1", "park", "stop", "release", "open", "close", "expose 1", "abort",
+    ] {
       expect ask("b", line) == "error not_in_control"
     }
 
@@ -280,7 +282,7 @@ test "a controller may be silent for its whole limit, and not for two ticks more
 
 test "a line that's written wrongly doesn't break the silence, or close the connection"
     with scenarios {
-  line = each("", "poll now", "goto 25 0", "expose 0", "rain")
+  line = each("", "poll now", "goto 25 0", "expose 0", "offset 301 0", "rain")
   with_server(() => {
     open_up()
     expect ask("a", "poll").starts_with("ok ")
@@ -481,6 +483,26 @@ test "a jam wins a race with an order to move, and with a later jam" with scenar
     expect ask("b", "unjam mount") == "ok"
     wait(10s)
     expect polled("dec_axis") == halted_at and polled("sets_in") == "none"
+  })
+}
+
+test "an offset that's written wrongly changes nothing, and leaves the connection open"
+    with scenarios {
+  with_server(["--silence", "24h"], () => {
+    open_up()
+    _ = ask("a", "goto 5 10")
+    wait(80s)
+    for line in [
+      "offset", "offset 5", "offset 1 2 3", "offset 300.1 0", "offset 0 -301", "offset nan 0",
+      "offset 00:00:05 0",
+    ] {
+      reply = write_bytes("a", "{line}\n", 1s)
+      expect reply.bytes() == "error bad_arguments\n" and not reply.is_closed()
+      expect ask("a", "poll").contains("mount=tracking ra=5.000000 dec=10.00000")
+    }
+
+    expect ask("a", "offset +0.5 -300") == "ok"
+    expect ask("a", "poll").contains("mount=tracking ra=5.000009 dec=9.91667")
   })
 }
 

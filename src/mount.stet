@@ -117,6 +117,16 @@ pub fn Mount.follow(edit self, star: Pointing, ticks_to_set: Size?) {
   @side = side_of(@task, @pose, @side)
 }
 
+// Moves a tracking mount at once to a place beside its star, and follows that from the same side of
+// the pier. Returns false, and stays as it was, if the keep-out zone is in the way.
+pub fn Mount.shift_to(edit self, star: Pointing, ticks_to_set: Size?) -> Bool {
+  pose = pose_for(@pier, star, @side)
+  if not @pier.allows_move(@pose, pose) { return false }
+  @pose = pose
+  @task = :follow(Target { side: @side, pose, ticks_to_set })
+  true
+}
+
 pub fn Mount.park(edit self) { @task = :park }
 
 pub fn Mount.stop(edit self) { @task = :rest }

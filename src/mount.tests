@@ -93,6 +93,19 @@ test "tracking stops when the star sets, and no flip is predicted after that" {
   expect mount.task == :rest and mount.pose == pose
 }
 
+test "a shift can't back the tube into the keep-out zone" {
+  // This star has only just come within reach of the east side.
+  declination = -10 * each(1, -1)
+  var mount = mount_at(-32 * declination.sign())
+  mount.follow(star(-15, declination), none)
+  mount.run(mount.ticks_to_arrive())
+  before = copy mount
+  expect not mount.shift_to(Pointing { ..star(0, declination), hour_angle: -15 * degree - 1 }, none)
+  expect mount == before
+  expect mount.shift_to(star(-15, declination), none)
+  expect mount.is_tracking() and mount.side == :east and mount.pose.hour_axis == -105 * degree
+}
+
 test "a slew can be stopped, and the mount parked" {
   var mount = mount_at(32)
   mount.follow(star(40, 0), none)

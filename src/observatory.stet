@@ -2,7 +2,7 @@
 // give the same night.
 import ./angle { Bearing }
 import ./beam
-import ./command { Command, Star }
+import ./command { Command, Offset, Star }
 import ./dome { Dome }
 import ./exposure { Exposure, Loss }
 import ./jam { Jam, Part }
@@ -21,6 +21,7 @@ pub type Refusal =
   | not_in_control
   | control_taken
   | mount_jammed
+  | past_pole
   | below_horizon
   | raining
   | exposing
@@ -39,6 +40,7 @@ pub type Observatory {
   pub readonly sidereal_time: Bearing,
   pub readonly controller: Controller? = none,
   pub readonly mount: Mount,
+  goto_star: Star? = none,  // from the latest accepted `goto`, without any offset
   pub readonly dome: Dome,
   pub readonly shutter: Shutter = Shutter(),
   pub readonly exposure: Exposure = :not_started,
@@ -506,6 +508,7 @@ pub fn Observatory.obey(edit self, client: ClientId, command: Command) fails Ref
     :control => @take_control(client)
     :release => @lose_control(:release)
     :goto(star) => @go_to(star)
+    :offset(offset) => @apply_offset(offset)
     :park => {
       if @exposure.is_running() { fail Refusal.exposing }
       if @mount_jam is :on { fail Refusal.mount_jammed }
@@ -564,12 +567,26 @@ fn Observatory.take_control(edit self, client: ClientId) fails Refusal {
 fn Observatory.go_to(edit self, star: Star) fails Refusal {
   if @exposure.is_running() { fail Refusal.exposing }
   if @mount_jam is :on { fail Refusal.mount_jammed }
+  (pointing, ticks_to_set) = @locate(star)
+  @mount.follow(pointing, ticks_to_set)
+  @goto_star = star
+}
+
+fn Observatory.apply_offset(edit self, offset: Offset) fails Refusal {
+  if not @mount.is_tracking() { fail Refusal.not_tracking }
+  star = @goto_star else panic("only `goto` starts the mount tracking")
+  (pointing, ticks_to_set) = @locate(star.shifted_by(offset) else fail Refusal.past_pole)
+  if not @mount.shift_to(pointing, ticks_to_set) { fail Refusal.flip_needed }
+}
+
+// Returns where a star is now, and how many ticks it has left if it ever sets.
+fn Observatory.locate(self, star: Star) -> (Pointing, Size?) fails Refusal {
   hour_angle = angle.signed(@sidereal_time - star.right_ascension)
   pointing = Pointing { hour_angle, declination: star.declination }
   match @site.visibility(pointing) {
     :below_horizon => fail Refusal.below_horizon
-    :sets_after(ticks_to_set) => @mount.follow(pointing, ticks_to_set)
-    :never_sets => @mount.follow(pointing, none)
+    :sets_after(ticks_to_set) => (pointing, ticks_to_set)
+    :never_sets => (pointing, none)
   }
 }
 
@@ -578,6 +595,7 @@ spec fn Observatory.can_carry_out(self, command: Command) -> Bool {
     :goto(star) => not @exposure.is_running()
       and @mount_jam is not :on
       and @visibility_of(star) is not :below_horizon
+    :offset(_) => @mount.is_tracking()
     :park => not @exposure.is_running() and @mount_jam is not :on
     :open => not @is_raining
     :expose(length) => @is_ready() and @mount.can_track_for(length)

@@ -54,6 +54,17 @@ pub fn Pier.allows(self, pose: Pose) -> Bool {
   -@tracking_limit(-pose.dec_axis) <= pose.hour_axis <= @tracking_limit(pose.dec_axis)
 }
 
+// Whether a short move may be made with both axes at once. No part of the zone is narrow enough to
+// lie between the corners of such a move.
+pub fn Pier.allows_move(self, from: Pose, to: Pose) -> Bool {
+  require (to.dec_axis - from.dec_axis).abs() <= slew_per_tick
+
+  @allows(from)
+    and @allows(to)
+    and @allows(Pose { ..from, dec_axis: to.dec_axis })
+    and @allows(Pose { ..to, dec_axis: from.dec_axis })
+}
+
 // Returns the pose one tick further along the way to `goal`. A straight line could cut a corner of
 // the zone, so the declination axis only turns while the hour axis is where any tilt is safe.
 pub fn Pier.step_toward(self, from: Pose, goal: Pose) -> Pose {

@@ -19,12 +19,13 @@ pub fn accepted(observatory: Observatory, client: ClientId, command: Command) ->
     :goto(_) | :park => "ok {forecast(observatory.mount)}"
     :open | :close => "ok shutter_left={seconds(observatory.shutter.ticks_left())}"
     :expose(length) => "ok exposure_left={seconds(length)}"
-    :control | :release | :stop | :abort | :rain(_) | :jam(_, _) | :unjam(_) => "ok"
+    :control | :release | :offset(_) | :stop | :abort | :rain(_) | :jam(_, _) | :unjam(_) => "ok"
   }
 }
 
 // An exposure that's too long is told how long it could have been.
-pub fn refused(observatory: Observatory, refusal: Refusal) -> Text {
+pub fn refused(observatory: Observatory, command: Command, refusal: Refusal) -> Text {
+  if command is not :expose(_) { return "error {refusal.name}" }
   match refusal {
     :flip_needed => "error flip_needed flip_in={seconds(observatory.mount.ticks_to_flip())}"
     :star_sets => "error star_sets sets_in={seconds(observatory.mount.ticks_to_set())}"

@@ -38,7 +38,10 @@ pub fn handle_connection(edit connection: listener.Connection) {
 
 fn answer(client: ClientId, request: Command) -> Text {
   state.at_present(observatory => {
-    observatory.obey(client, request) catch refusal { return report.refused(observatory, refusal) }
+    observatory.obey(client, request) catch refusal {
+      return report.refused(observatory, request, refusal)
+    }
+
     report.accepted(observatory, client, request)
   })
 }

@@ -26,8 +26,8 @@ fn skip_to(elapsed: Duration) {
   state.at_present(observatory => observatory.advance_to(ticks.covering(elapsed)))
 }
 
-fn start_observing() {
-  for line in ["control", "open", "goto 5 10"] { send(owner, line) }
+fn start_observing(star: Str = "5 10") {
+  for line in ["control", "open", "goto {star}"] { send(owner, line) }
 }
 
 fn polled(name: Str) -> Text {
@@ -209,4 +209,125 @@ test "the longest wait for a jam counts down like any other" {
   send(watcher, "jam dome 1152921504606")
   skip_to(1500ms)
   expect_polled("dome_jam=1152921504604.5")
+}
+
+test "an offset shifts the position, and the dome and the setting time go with it" {
+  start_observing()
+  skip_to(100s)
+  expect number("sets_in").is_near(19369.9, 0.3)
+  expect ask(owner, "offset 150 -36") == "ok"
+  expect_polled("mount=tracking slew_left=0.0")
+  skip_to(101s)
+  expect_polled("mount=tracking side=east ra=5.002778 dec=9.99000 dec_axis=80.01000 dome_left=0.0")
+  expect number("sets_in").is_near(19377.3, 0.3)
+}
+
+test "an offset replaces the one before, even within a tick" {
+  start_observing()
+  skip_to(100s)
+  for line in ["offset 150 -36", "offset -54 7.2"] { expect ask(owner, line) == "ok" }
+  skip_to(101s)
+  expect_polled("ra=4.999000 dec=10.00200")
+  send(owner, "offset 0 0")
+  skip_to(102s)
+  expect_polled("ra=5.000000 dec=10.00000")
+}
+
+test "an exposure goes on through an offset" {
+  start_observing()
+  skip_to(100s)
+  send(owner, "expose 600")
+  skip_to(200s)
+  expect ask(owner, "offset 300 300") == "ok"
+  skip_to(201s)
+  expect_polled("ra=5.005556 dec=10.08333 exposure=running exposure_left=499.0")
+  skip_to(700s)
+  expect_polled("exposure=done exposure_blocked=0.000")
+}
+
+test "an exposure after an offset waits a tick for the dome" {
+  start_observing()
+  skip_to(100s)
+  send(owner, "offset 10 10")
+  expect_polled("dome_left=0.1 blocked=0.000")
+  expect ask(owner, "expose 10") == "error dome_turning"
+  skip_to(100100ms)
+  send(owner, "expose 10")
+}
+
+test "an offset outlasts a flip and a controller, but not a goto" {
+  start_observing("6.5 32")
+  skip_to(100s)
+  for line in ["offset -54 36", "release"] { send(owner, line) }
+  send(watcher, "control")
+  skip_to(101s)
+  expect_polled("side=west ra=6.499000 dec=32.01000")
+  skip_to(3200s)
+  expect_polled("mount=tracking side=east ra=6.499000 dec=32.01000")
+  send(watcher, "goto 6.5 32")
+  skip_to(3201s)
+  expect_polled("ra=6.500000 dec=32.00000")
+}
+
+test "a goto that's refused doesn't change what an offset is added to" {
+  start_observing()
+  skip_to(100s)
+  expect ask(owner, "goto 18 0") == "error below_horizon"
+  send(owner, "offset -54 36")
+  expect_polled("ra=4.999000 dec=10.01000")
+}
+
+test "an offset wraps at 24 hours, and may reach the pole but not pass it" {
+  start_observing("0 89.9375")
+  skip_to(100s)
+  expect ask(owner, "offset -54 0") == "ok"
+  expect ask(owner, "offset 0 226") == "error past_pole"
+  skip_to(101s)
+  expect_polled("ra=23.999000 dec=89.93750")
+  expect ask(owner, "offset 0 225") == "ok"
+  skip_to(102s)
+  expect_polled("mount=tracking dec=90.00000")
+}
+
+test "an offset to below the horizon is refused" {
+  start_observing("6 -57.95")
+  skip_to(100s)
+  expect ask(owner, "offset 0 -300") == "error below_horizon"
+  skip_to(101s)
+  expect_polled("mount=tracking dec=-57.95000")
+}
+
+test "an offset needs control, and a mount that's tracking" {
+  start_observing()
+  skip_to(10s)
+  expect ask(owner, "offset 1 1") == "error not_tracking"
+  expect ask(watcher, "offset 1 1") == "error not_in_control"
+  skip_to(100s)
+  expect_polled("ra=5.000000 dec=10.00000")
+  (client, line) = each((watcher, "jam mount"), (owner, "stop"), (owner, "park"))
+  send(client, line)
+  for elapsed in [100s, 200s] {
+    skip_to(elapsed)
+    expect ask(owner, "offset 1 1") == "error not_tracking"
+  }
+}
+
+// Here the zone begins at 95 degrees for declinations between 2 and 62, and at 105 for the rest.
+test "an offset that would take the tube into the keep-out zone is refused" {
+  (star, elapsed, refused, accepted) = each(
+    ("6.5 32", 2996s, "-300 0", "300 0"),      // just before a flip
+    ("7.5 1.99", 7800s, "0 36.1", "0 36"),     // 20 minutes before one
+    ("6.5 1.99", 100s, "0 36.1", "0 36"),      // at the other end of the hour axis
+    ("6.5 2.01", 2996s, "-300 -72", "0 -72"),  // across the zone's corner
+  )
+  start_observing(star)
+  skip_to(elapsed)
+  before = ask(watcher, "poll")
+  expect ask(owner, "offset {refused}") == "error flip_needed"
+  expect ask(watcher, "poll") == before
+
+  side = polled("side")
+  send(owner, "offset {accepted}")
+  skip_to(elapsed + 100ms)
+  expect_polled("mount=tracking side={side}")
 }
