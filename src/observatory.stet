@@ -576,7 +576,15 @@ fn Observatory.apply_offset(edit self, offset: Offset) fails Refusal {
   if not @mount.is_tracking() { fail Refusal.not_tracking }
   star = @goto_star else panic("only `goto` starts the mount tracking")
   (pointing, ticks_to_set) = @locate(star.shifted_by(offset) else fail Refusal.past_pole)
-  if not @mount.shift_to(pointing, ticks_to_set) { fail Refusal.flip_needed }
+  var shifted = copy @mount
+  if not shifted.shift_to(pointing, ticks_to_set) { fail Refusal.flip_needed }
+
+  // A running exposure was promised the time that it has left.
+  if @exposure is :running(left) and overrun_refusal(shifted, left) is some(refusal) {
+    fail refusal
+  }
+
+  @mount = shifted
 }
 
 // Returns where a star is now, and how many ticks it has left if it ever sets.
@@ -688,8 +696,13 @@ fn Observatory.exposure_refusal(self, length: exposure.Length) -> Refusal? {
   if not @shutter.is_open() { return :shutter_not_open }
   if @dome_jam is :on { return :dome_jammed }
   if not @is_dome_in_place() { return :dome_turning }
-  if @mount.ticks_to_flip() is some(available) and length > available { return :flip_needed }
-  if @mount.ticks_to_set() is some(available) and length > available { return :star_sets }
+  overrun_refusal(@mount, length)
+}
+
+// Says why the mount can't track for that long, if it can't.
+fn overrun_refusal(mount: Mount, length: exposure.Length) -> Refusal? {
+  if mount.ticks_to_flip() is some(available) and length > available { return :flip_needed }
+  if mount.ticks_to_set() is some(available) and length > available { return :star_sets }
   none
 }
 

@@ -45,6 +45,25 @@ test "the longest exposure that's accepted ends on the tick before the flip" {
   expect observatory.mount.is_slewing()
 }
 
+test "an offset may use up all of an exposure's time to spare, and no more" {
+  (hour_angle, declination, refusal) =
+    each((-6, 32, Refusal.flip_needed), (85, 0, Refusal.star_sets))
+  var observatory = opened_at(32 * degree)
+  observatory.settle_on(observatory.star_at(hour_angle * degree, declination * degree))
+  longest = observatory.mount.ticks_to_flip()
+    else observatory.mount.ticks_to_set()
+    else panic("it flips or sets")
+  observatory.obey(owner, :expose(longest - 5))
+
+  too_far = Offset { right_ascension: -6 * sky.turn_per_tick, declination: 0 }
+  expect observatory.obey(owner, :offset(too_far)) fails given and given == refusal
+  observatory.obey(owner, :offset(Offset { ..too_far, right_ascension: -5 * sky.turn_per_tick }))
+  observatory.run(longest - 5)
+  expect observatory.exposure == :done and observatory.mount.is_tracking()
+  observatory.run(1)
+  expect not observatory.mount.is_tracking()
+}
+
 test "a whole night has one flip, keeps the light clear, and ends at the horizon" {
   set_time_limit(120s)
   (latitude, declination) = each((32, 32), (32, -20), (-30, -50), (0, 10))

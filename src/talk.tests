@@ -331,3 +331,24 @@ test "an offset that would take the tube into the keep-out zone is refused" {
   skip_to(elapsed + 100ms)
   expect_polled("mount=tracking side={side}")
 }
+
+test "an offset is refused if it would bring a flip or the horizon into a running exposure" {
+  (star, seconds, line, refusal) = each(
+    ("6.5 32", 2890, "offset -300 0", "flip_needed"),
+    ("7.5 1.99", 7000, "offset 0 37", "flip_needed"),
+    ("0.5 0", 1680, "offset -300 0", "star_sets"),
+    ("0 58.01", 22000, "offset 0 -300", "star_sets"),  // This star itself never sets.
+  )
+  start_observing(star)
+  skip_to(100s)
+  send(owner, "offset 1 1")
+  skip_to(101s)
+  send(owner, "expose {seconds}")
+  before = ask(watcher, "poll")
+  expect ask(owner, line) == "error {refusal}"
+  expect ask(watcher, "poll") == before
+
+  // Once the exposure is over, there's nothing to refuse it for.
+  send(owner, "abort")
+  expect ask(owner, line) == "ok"
+}
