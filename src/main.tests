@@ -506,6 +506,28 @@ test "an offset that's written wrongly changes nothing, and leaves the connectio
   })
 }
 
+test "an offset that's refused still breaks the silence" with scenarios {
+  with_server(() => {
+    expect ask("a", "control") == "ok"
+    wait(29s)
+    expect ask("a", "offset 1 1") == "error not_tracking"
+    wait(29s)
+    expect field(ask("a", "poll"), "control") == "yours"
+  })
+}
+
+test "of offsets that race with other clients, only the controller's counts" with scenarios {
+  with_server(() => {
+    start_exposing()
+    requests = [("a", "offset 54 36"), ("b", "offset -54 -36"), ("c", "jam dome"), ("d", "poll")]
+    replies = simulate(only: [], () => tasks.map(requests, ((client, line)) => ask(client, line)))
+    expect replies[..3] == ["ok", "error not_in_control", "ok"]
+    expect field(replies[3], "mount") == "tracking"
+    expect ask("a", "poll").contains("mount=tracking ra=1.001000 dec=60.01000")
+    expect polled("exposure") == "running"
+  })
+}
+
 test "a line that isn't a command closes the connection" with scenarios {
   with_server(() => {
     unknown = write_bytes("a", "hello\npoll\n", 1s)

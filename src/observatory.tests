@@ -248,6 +248,21 @@ test "no light is lost at the top of the dome, where the slit can't turn fast en
   expect most_behind > 400 and observatory.loss.share() == 0.0
 }
 
+test "no light is lost when offsets throw the line of sight across the top of the dome" {
+  var observatory = opened_at(32 * degree)
+  top = through_the_top(observatory.site)
+  observatory.settle_on(observatory.star_at(top.hour_angle - degree, top.declination))
+  observatory.obey(owner, :expose(2400))
+  for count in 0..240 {
+    shift = (if count % 2 == 0 { 300 } else { -300 }) * angle.arcsecond
+    observatory.obey(owner, :offset(Offset { right_ascension: shift, declination: shift }))
+    expect observatory.blocked() == 0.0
+    observatory.run(10)
+  }
+
+  expect observatory.exposure == :done and observatory.loss.share() == 0.0
+}
+
 test "an exposure's loss is the mean of what a poll at each of its ticks would call blocked" {
   set_time_limit(120s)
   (latitude, hour_angle, declination) = each((32, 5, 10), (-60, 0, -30), (80, 70, 0))
@@ -265,9 +280,57 @@ test "an exposure's loss is the mean of what a poll at each of its ticks would c
   expect observatory.exposure == :done and total > 100.0
 }
 
+fn degrees(value: F64) -> Int { angle.from_degrees(value) else panic("it's an angle") }
+
+type Arcseconds = Int where -300 <= it <= 300
+
+data Correction { east: Arcseconds, north: Arcseconds, ticks_after: u8 }
+
+test "beside any edge, the tube is on the star plus the latest accepted offset" (
+  corrections: List<Correction>,
+) {
+  // After the slew, each is near a flip, a corner of the zone, the horizon or the pole.
+  (hour_angle, declination) =
+    each((4.4, 32.0), (4.4, 2.01), (-15.5, 1.99), (89.4, 0.0), (0.0, 89.95))
+  hemisphere = each(1, -1)
+  var observatory = opened_at(32 * hemisphere * degree)
+  star = observatory.star_at(degrees(hour_angle), hemisphere * degrees(declination))
+  observatory.settle_on(star)
+  expect observatory.mount.is_tracking()
+  if each(true, false) { observatory.obey(owner, :expose(100)) }
+
+  for correction in corrections {
+    east = correction.east * degree / 3600
+    north = correction.north * degree / 3600
+    before = copy observatory
+    observatory.obey(owner, :offset(Offset { right_ascension: east, declination: north })) catch _ {
+      expect observatory.mount == before.mount and observatory.exposure == before.exposure
+      continue
+    }
+
+    wanted = Star {
+      right_ascension: (star.right_ascension + east).floor_mod(angle.turn),
+      declination: star.declination + north,
+    }
+
+    expect observatory.mount.is_tracking() and observatory.mount.side == before.mount.side
+    for _ in 0..correction.ticks_after {
+      was_exposing = observatory.exposure.is_running()
+      observatory.run(1)
+      if was_exposing { expect observatory.mount.is_tracking() }
+      if observatory.mount.is_tracking() {
+        expect observatory.is_on(wanted) and observatory.sight().direction.z > -1e-12
+      }
+    }
+  }
+
+  expect observatory.loss.share() == 0.0
+}
+
 type Step =
   | pass(seconds: u8)
   | point(hour_degrees: i8, declination: Latitude)
+  | guide(Offset)
   | expose(minutes: u8)
   | reopen
   | jam(part: Part, seconds: u8)
@@ -281,6 +344,7 @@ fn Observatory.take_step(edit self, step: Step) {
     :point(hour_degrees, declination) => {
       @settle_on(@star_at(Int(hour_degrees) * degree, declination))
     }
+    :guide(offset) => @obey(owner, :offset(offset))
     :expose(minutes) => @obey(owner, :expose(600 * Int(minutes) + 1))
     :reopen => {
       @obey(owner, :control)

@@ -57,6 +57,20 @@ fn expose_behind_a_jammed_dome(port: net.Port) {
   }
 }
 
+// These lines are as long as any can be, and would take the tube far away if they added up.
+fn guide_as_fast_as_possible(port: net.Port) {
+  client = net.connect("127.0.0.1", port)
+  for line in ["control", "unjam dome", "open", "goto 8.5 80"] { ask_until(client, line, "ok") }
+  ask_until(client, "expose 3600", "ok")
+  line = "offset 300 -300.{"0".repeat(240)}"
+  for _ in 0..20 {
+    if ask(client, line, 500) != "ok\n".repeat(500) { panic("an offset was refused") }
+  }
+
+  ask_until(client, "poll", "mount=tracking ra=8.505556 dec=79.91667")
+  ask_until(client, "poll", "exposure=done")
+}
+
 fn poll_in_a_crowd(port: net.Port) {
   _ = tasks.map_index(200, _ => {
     replies = ask(net.connect("127.0.0.1", port), "poll{" ".repeat(250)}", 50)
@@ -82,6 +96,7 @@ fn main() {
   observe_through_a_flip(port)  // Its client hangs up at the end.
   ask_until(net.connect("127.0.0.1", port), "poll", "closed shutter_left=0.0 closed_by=disconnect")
   expose_behind_a_jammed_dome(port)
+  guide_as_fast_as_possible(port)
   poll_in_a_crowd(port)
 
   // On Windows, :term is a kill.
