@@ -117,9 +117,25 @@ pub fn Mount.follow(edit self, star: Pointing, ticks_to_set: Size?) {
   @side = side_of(@task, @pose, @side)
 }
 
+// The pose that points at a star from the side that the mount is on.
+pub spec fn Mount.pose_on(self, star: Pointing) -> Pose { pose_for(@pier, star, @side) }
+
 // Moves a tracking mount at once to a place beside its star, and follows that from the same side of
 // the pier. Returns false, and stays as it was, if the keep-out zone is in the way.
 pub fn Mount.shift_to(edit self, star: Pointing, ticks_to_set: Size?) -> Bool {
+  proved require @is_tracking()
+  claim result == @pier.is_clear_between(old @pose, (old self).pose_on(star))
+  claim @is_tracking() and @side == old @side
+  claim if result {
+    @pose == (old self).pose_on(star) and @ticks_to_set() == ticks_to_set
+  } else {
+    self == old self
+  }
+
+  claim if result {
+    @aim() == Pointing { ..star, hour_angle: angle.signed(star.hour_angle) }
+  }
+
   pose = pose_for(@pier, star, @side)
   if not @pier.allows_move(@pose, pose) { return false }
   @pose = pose

@@ -52,6 +52,10 @@ pub type Observatory {
   // The keep-out zone is the one for this site.
   claim @mount.pier.latitude == @site.latitude
 
+  // Only `goto` gives the mount a star, so an offset always has one to be added to.
+  claim if @mount.task is :follow(_) { @goto_star is not none }
+  claim every method except [obey, go_to] { @goto_star == old @goto_star }
+
   // Nobody stays in control through a longer silence than is allowed.
   claim if @controller is some(controller) { controller.silent_ticks <= @max_silent_ticks }
 
@@ -435,8 +439,10 @@ pub fn Observatory.obey(edit self, client: ClientId, command: Command) fails Ref
     }
   }
 
-  // Only time moves the tube and the dome, and only the controller says where.
-  claim @mount.pose == old @mount.pose and @dome == old @dome
+  // Only time moves the dome, and the tube too, but for an offset. Only the controller says where.
+  claim @dome == old @dome
+  claim @mount.pose == old @mount.pose or (succeeds and command is :offset(_))
+  claim @mount.pier.is_clear_between(old @mount.pose, @mount.pose)
   claim if not old @is_controlled_by(client) and command is not :jam(:mount, none) {
     @mount == old @mount
   }
@@ -472,11 +478,12 @@ pub fn Observatory.obey(edit self, client: ClientId, command: Command) fails Ref
   }
 
   // The mount makes for the very coordinates that `goto` gave, and is told when they'll set.
-  claim if succeeds and command is :goto(star) {
-    @star() == star and match (old self).visibility_of(star) {
-      :sets_after(count) => @mount.ticks_to_set() == count
-      else => @mount.ticks_to_set() is none
-    }
+  claim if succeeds and command is :goto(star) { @has_aimed_at(star) }
+
+  // An offset is added to those coordinates, whatever offsets came before, and the tube is there.
+  claim @goto_star == if succeeds and command is :goto(star) { some(star) } else { old @goto_star }
+  claim if succeeds and command is :offset(offset) {
+    @star_plus(offset) is some(star) and @has_aimed_at(star) and @position() == star
   }
 
   // The shutter opens when the controller asks in dry weather, and at no other time.
@@ -603,7 +610,7 @@ spec fn Observatory.can_carry_out(self, command: Command) -> Bool {
     :goto(star) => not @exposure.is_running()
       and @mount_jam is not :on
       and @visibility_of(star) is not :below_horizon
-    :offset(_) => @mount.is_tracking()
+    :offset(offset) => @objection_to(offset) is none
     :park => not @exposure.is_running() and @mount_jam is not :on
     :open => not @is_raining
     :expose(length) => @is_ready() and @mount.can_track_for(length)
@@ -624,6 +631,7 @@ spec fn Observatory.gives_cause_for(
     (:goto(_) | :park, :mount_jammed) => @mount_jam is :on and @is_controlled_by(client)
     (:goto(star), :below_horizon) =>
       @visibility_of(star) is :below_horizon and @mount_jam is not :on
+    (:offset(offset), _) => @is_controlled_by(client) and @objection_to(offset) == refusal
     (:open, :raining) => @is_raining
     (:goto(_) | :park | :expose(_), :exposing) => @exposure is :running(_)
     (:expose(_), :not_tracking) => not @mount.is_tracking()
@@ -636,14 +644,54 @@ spec fn Observatory.gives_cause_for(
   }
 }
 
-spec fn Observatory.visibility_of(self, star: Star) -> sky.Visibility {
+// The first reason that the controller can't have this offset, if there is one.
+spec fn Observatory.objection_to(self, offset: Offset) -> Refusal? {
+  if not @mount.is_tracking() { return :not_tracking }
+  star = @star_plus(offset) else return :past_pole
+  visibility = @visibility_of(star)
+  if visibility is :below_horizon { return :below_horizon }
+  pose = @mount.pose_on(@pointing_of(star))
+  if not @mount.pier.is_clear_between(@mount.pose, pose) { return :flip_needed }
+
+  // Of a flip and a setting that would both cut the exposure short, the earlier is given.
+  left = @exposure.ticks_left()
+  up_for = if visibility is :sets_after(count) { min(count, left) } else { left }
+  if @mount.pier.keeps_out(pose.hour_axis + up_for * sky.turn_per_tick, pose.dec_axis) {
+    return :flip_needed
+  }
+
+  if up_for < left { :star_sets } else { none }
+}
+
+// The coordinates that `goto` gave plus an offset, unless that's past a pole.
+spec fn Observatory.star_plus(self, offset: Offset) -> Star? {
+  star = try @goto_star
+  declination = star.declination + offset.declination
+  if declination.abs() > 90 * angle.degree { return none }
+  right_ascension = (star.right_ascension + offset.right_ascension).floor_mod(360 * angle.degree)
+  Star { right_ascension, declination }
+}
+
+spec fn Observatory.has_aimed_at(self, star: Star) -> Bool {
+  @star() == star and match @visibility_of(star) {
+    :sets_after(count) => @mount.ticks_to_set() == count
+    else => @mount.ticks_to_set() is none
+  }
+}
+
+spec fn Observatory.pointing_of(self, star: Star) -> Pointing {
   hour_angle = angle.signed(@sidereal_time - star.right_ascension)
-  @site.visibility(Pointing { hour_angle, declination: star.declination })
+  Pointing { hour_angle, declination: star.declination }
+}
+
+spec fn Observatory.visibility_of(self, star: Star) -> sky.Visibility {
+  @site.visibility(@pointing_of(star))
 }
 
 spec fn mount_obeyed(command: Command, was: Mount, now: Mount) -> Bool {
   match command {
     :goto(_) => now.task is :follow(_)
+    :offset(_) => now.is_tracking() and now.side == was.side
     :park => now.task is :park
     :stop | :jam(:mount, none) => now.task is :rest and now.side == was.side
     else => now == was

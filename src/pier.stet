@@ -58,6 +58,7 @@ pub fn Pier.allows(self, pose: Pose) -> Bool {
 // lie between the corners of such a move.
 pub fn Pier.allows_move(self, from: Pose, to: Pose) -> Bool {
   require (to.dec_axis - from.dec_axis).abs() <= slew_per_tick
+  claim result == @is_clear_between(from, to)
 
   @allows(from)
     and @allows(to)
