@@ -47,6 +47,7 @@ Send one command on a line of up to 256 bytes, and get one line back: `ok` or `e
 | `control` | Makes this connection the controller | `control_taken` |
 | `release` | Gives up control, and closes the shutter | |
 | `goto RA DEC` | Slews to a star and tracks it. RA is in hours and DEC in degrees, as `5.5` or `05:30:00` | `exposing`, `mount_jammed`, `below_horizon` |
+| `offset RA DEC` | Shifts the tube from that star by so many arcseconds, each from -300 to 300 | `not_tracking`, `past_pole`, `below_horizon`, `flip_needed`, `star_sets` |
 | `park` | Points at the pole, with the counterweight down | `exposing`, `mount_jammed` |
 | `stop` | Halts the mount, and aborts any exposure | |
 | `open` | Opens the shutter | `raining` |
@@ -79,6 +80,13 @@ A poll's angles are in degrees, with azimuth from north through east. Its durati
 | `dome_jam`, `mount_jam` | `off`, `on`, or the time until a waiting jam begins |
 | `exposure_blocked` | The share of the latest exposure's light that was lost: the mean of `blocked` over the ticks that it has run. It's `none` before the first, and stays until the next one starts |
 
+### Offsets
+An offset is added to the coordinates of the latest accepted `goto`, with no allowance for the declination's cosine, so 15 arcseconds of RA are always one second of time. Each replaces the one before, and `offset 0 0` returns to the star. It lasts through flips and changes of controller, until the next accepted `goto`.
+
+The tube moves at once, on the same side of the pier, and a running exposure goes on. The mount then follows the shifted position as it would a star, and polls describe that position, so `flip_in` and `sets_in` change too.
+
+A refused offset leaves the one before in force. It gets `flip_needed` if the keep-out zone is in the way of the move. During an exposure, it gets `flip_needed` or `star_sets` if the shifted position would need a flip or set before the end, for whichever comes first. These replies have no fields.
+
 ### Jams
 The two parts jam separately, and a jam outlasts connections and controllers. A new `jam` replaces one that's waiting for that part, and changes nothing if it's already jammed. A waiting jam gives no warning: refusals and the other countdowns are as they'd be without it.
 
@@ -93,10 +101,11 @@ The two parts jam separately, and a jam outlasts connections and controllers. A 
 
 ## What's proved, and what's tested
 Proved of the simulation, for any commands from any clients and any stretch of time:
-- **The pier.** The tube never enters the keep-out zone, even partway through a step of a slew or a flip. Of the sides that the zone allows, the mount picks the one whose hour axis starts further back.
-- **Pointing.** The mount makes for the coordinates that `goto` gave, and keeps to them through slews and flips until the star's predicted setting, the controller's next order or a jam. While it tracks, it points exactly at them. A mount that's stopped or parked stays still, and stopping doesn't change its side.
+- **The pier.** The tube never enters the keep-out zone, even partway through an offset, or a step of a slew or a flip. Of the sides that the zone allows, `goto` picks the one whose hour axis starts further back.
+- **Pointing.** The mount makes for the coordinates that `goto` gave, plus the latest offset accepted since, and keeps to them through slews and flips until the star's predicted setting, the controller's next order or a jam. While it tracks, it points exactly at them. A mount that's stopped or parked stays still, and stopping doesn't change its side.
+- **Offsets.** An accepted offset leaves the mount tracking the shifted position from the same side, and a running exposure as it was. A refused one moves nothing, and gets the first refusal that applies.
 - **Slews and flips.** Every slew and flip arrives within 130 s, unless it's redirected, the mount jams or its star sets first. Tracking goes on until the zone's edge, the star's predicted setting or the mount's jam, and the time until a flip is exact to the tick.
-- **Exposures.** An exposure starts exactly when the controller asks with everything ready, and it would end before the zone's edge and the star's predicted setting. While it runs, the shutter is open and the mount does nothing but track. It ends on time, unless the controller aborts it, the shutter closes or the mount jams, and it never resumes. One that's cut short is never called `done`.
+- **Exposures.** An exposure starts exactly when the controller asks with everything ready, and it would end before the zone's edge and the star's predicted setting. While it runs, the shutter is open and the mount does nothing but track and take offsets. It ends on time, unless the controller aborts it, the shutter closes or the mount jams, and it never resumes. One that's cut short is never called `done`.
 - **The shutter.** It's closing or closed whenever it's raining or nobody is in control, and closing takes at most 20 s. It opens again only when the controller sends `open` in dry weather.
 - **Silence.** A controller is dropped on the tick that takes its silence past the limit, and no sooner. Each of its commands breaks the silence, even one that's refused, and nobody else's does.
 - **Control.** Any other client can set the weather, jam or free a part, and take control while it's free. Nothing else that it sends changes anything, and nor does its leaving.
@@ -111,7 +120,7 @@ Only tested:
 - The trigonometry: sidereal time, whether a star is up and when it sets, the line of sight, and the share of light blocked (to about 0.005).
 - That the zone keeps a solid tube 5 cm clear of a solid pier, and that a dome that has caught up blocks no light, even at the top, where it falls behind.
 - That `exposure_blocked` is the mean of `blocked`, that an exposure during which the dome never jammed loses no light, and that the server keeps up with a jammed dome at `--speed 1000`.
-- That a waiting jam doesn't show in `dome_left`, and the order of the refusals.
+- That a waiting jam doesn't show in `dome_left`, and the order of the refusals for commands other than `offset`.
 - That a slew, the dome and the shutter each arrive on the tick that was predicted. That a dome that isn't jammed catches up within ten minutes is checked on every poll.
 - Parsing, the options, turning `--silence` into ticks, and the replies' text.
 - That a malformed line doesn't break the silence, and that an idle connection is closed.
