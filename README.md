@@ -100,21 +100,24 @@ The two parts jam separately, and a jam outlasts connections and controllers. A 
 - **The dome** is a hemisphere of radius 2.5 m that turns at 4°/s. Its slit is 1 m wide, and runs 0.5 m past the zenith. The shutter's leaves part sideways in 20 s.
 
 ## What's proved, and what's tested
-Proved of the simulation, for any commands from any clients and any stretch of time:
-- **The pier.** The tube never enters the keep-out zone, even partway through an offset, or a step of a slew or a flip. Of the sides that the zone allows, `goto` picks the one whose hour axis starts further back.
-- **Pointing.** The mount makes for the coordinates that `goto` gave, plus the latest offset accepted since, and keeps to them through slews and flips until the star's predicted setting, the controller's next order or a jam. While it tracks, it points exactly at them. A mount that's stopped or parked stays still, and stopping doesn't change its side.
-- **Offsets.** An accepted offset leaves the mount tracking the shifted position from the same side, and a running exposure as it was. A refused one moves nothing, and gets the first refusal that applies.
-- **Slews and flips.** Every slew and flip arrives within 130 s, unless it's redirected, the mount jams or its star sets first. Tracking goes on until the zone's edge, the star's predicted setting or the mount's jam, and the time until a flip is exact to the tick.
-- **Exposures.** An exposure starts exactly when the controller asks with everything ready, and it would end before the zone's edge and the star's predicted setting. While it runs, the shutter is open and the mount does nothing but track and take offsets. It ends on time, unless the controller aborts it, the shutter closes or the mount jams, and it never resumes. One that's cut short is never called `done`.
+These rules are proved of the simulation, for any commands from any clients and any stretch of time. Time moves in ticks of 0.1 s.
+- **The pier.** The tube never enters the keep-out zone, even partway through a slew, a flip or an offset. Of the sides that the zone allows, `goto` picks the one with further to track.
+- **Pointing.** While the mount tracks, it points exactly at the coordinates that `goto` gave, plus the latest offset accepted since. It keeps that target through slews and flips, until the star sets, the mount jams or the controller orders otherwise. A mount that's stopped or parked stays still, and stopping doesn't change its side.
+- **Offsets.** An accepted offset leaves the mount tracking the shifted position from the same side. A refused one moves nothing, and gets the first refusal that applies. Neither disturbs a running exposure.
+- **Slews and flips.** Every slew and flip arrives within 130 s, unless the controller orders otherwise, the mount jams or its star sets first. Left alone, the mount tracks until it reaches the zone's edge, its star sets or it jams. The time until a flip is exact to the tick.
+- **Exposures.** The controller's `expose` is accepted if, and only if, everything is ready and the exposure would end before the mount has to flip or the star sets. While it runs, the shutter is open and the mount does nothing but track and take offsets. It ends on time, unless the controller aborts it, the shutter closes or the mount jams. One that's cut short never resumes, and is never called `done`.
 - **The shutter.** It's closing or closed whenever it's raining or nobody is in control, and closing takes at most 20 s. It opens again only when the controller sends `open` in dry weather.
 - **Silence.** A controller is dropped on the tick that takes its silence past the limit, and no sooner. Each of its commands breaks the silence, even one that's refused, and nobody else's does.
 - **Control.** Any other client can set the weather, jam or free a part, and take control while it's free. Nothing else that it sends changes anything, and nor does its leaving.
-- **Commands.** The controller is refused only when one of that command's refusals in the table above applies, and the code that it gets is one that does. A refusal changes nothing but its silence. A command that's accepted does its job to the mount, the shutter and the exposure, and no more.
-- **The dome.** Unless it's jammed, each tick turns the slit toward where the line of sight is calculated to meet the dome, at full speed or the rest of the way. During a slew, that's the line that the tube is making for.
+- **Commands.** The controller's command is refused only for a reason that the table above lists for it, and the reason given is true. A refusal breaks the silence, and changes nothing else. A command that's accepted does its job to the mount, the shutter and the exposure, and no more.
+- **The dome.** Unless it's jammed, each tick turns the slit toward where the line of sight meets the dome, at full speed until it gets there. During a slew, it turns toward where it will be needed at the end. That the light then gets through is only tested.
 - **Jams.** A jammed part never moves, and a mount that has jammed stays still until the controller sends it somewhere after it's freed. A waiting jam begins exactly on time, and until then the part works and the same commands are accepted. Only `jam` and `unjam` set, replace or clear one. The rules above for the pier and the shutter hold whatever is jammed or freed.
-- **Lost light.** The count starts from nothing with each exposure, covers just the ticks that it runs, and then stands until the next. It adds the rays that are blocked on each tick that the slit is out of place. That none are blocked on the other ticks is only tested.
+- **Lost light.** Each exposure starts with no light lost. On each tick that it runs with the slit out of place, the light that's blocked is added to its loss. Once it ends, the figure stands until the next one starts. That a slit that's in place blocks nothing is only tested.
 
-The proofs stop at the trigonometry. They take its answers as given, and assume that it returns. Of setting times, only which stars never set is proved. They also stop at the simulation's edge: they start from a parsed command and a count of ticks, and end before the reply is written. They don't rule out a panic. Overflow and ranges are checked at run time.
+All of these rules share three gaps:
+- **The trigonometry is taken on trust.** The proofs use the program's own answers for the sidereal time, whether a star is up, when it sets, where the line of sight meets the dome, and how much light is blocked. They assume that each calculation finishes. Of these answers, only which stars never set is proved.
+- **The network and the clock are left out.** The proofs start from a command that has been parsed and a count of ticks, and end before the reply is written.
+- **A crash isn't ruled out.** Overflow and ranges are checked as the program runs.
 
 Only tested:
 - The trigonometry: sidereal time, whether a star is up and when it sets, the line of sight, and the share of light blocked (to about 0.005).
