@@ -245,14 +245,71 @@ test "an exposure goes on through an offset" {
   expect_polled("exposure=done exposure_blocked=0.000")
 }
 
-test "an exposure after an offset waits a tick for the dome" {
+fn expect_exposure_to_start(seconds: Int) {
+  expect ask(owner, "expose {seconds}") == "ok exposure_left={seconds}.0"
+}
+
+test "an exposure may start in the same tick as an offset" {
   start_observing()
   skip_to(100s)
-  send(owner, "offset 10 10")
+  expect ask(owner, "offset 10 0") == "ok"
   expect_polled("dome_left=0.1 blocked=0.000")
+  expect_exposure_to_start(10)
+  skip_to(111s)
+  expect_polled("exposure=done exposure_blocked=0.000")
+}
+
+test "an exposure may start just after an offset across the top of the dome" {
+  start_observing("4.1497 41.970")
+  skip_to(120s)
+  send(owner, "offset 0 150")
+  skip_to(195s)
+  expect ask(owner, "offset 0 -150") == "ok"
+  expect_exposure_to_start(100)
+  expect_polled("blocked=0.000")
+  expect number("dome_left").is_near(56.4, 0.5)
+  skip_to(296s)
+  expect_polled("exposure=done exposure_blocked=0.000")
+}
+
+test "an exposure may start while tracking outruns the slit at the top of the dome" {
+  start_observing("4.1497 41.970")
+  skip_to(210s)
+  expect_polled("blocked=0.000")
+  expect number("dome_left").is_near(34.8, 0.5)
+  expect_exposure_to_start(100)
+  skip_to(311s)
+  expect_polled("exposure=done exposure_blocked=0.000")
+}
+
+test "an exposure waits for the dome after a slew or a jam, even with an offset since" {
+  start_observing()
+  skip_to(30s)
+  expect ask(owner, "offset 10 0") == "ok"
   expect ask(owner, "expose 10") == "error dome_turning"
-  skip_to(100100ms)
-  send(owner, "expose 10")
+  skip_to(100s)
+  send(owner, "jam dome")
+  skip_to(3700s)
+  for line in ["unjam dome", "offset 5 5"] { expect ask(owner, line) == "ok" }
+  expect ask(owner, "expose 10") == "error dome_turning"
+  skip_to(3720s)
+  expect ask(owner, "offset 10 0") == "ok"
+  expect_exposure_to_start(10)
+}
+
+test "after a new goto, an exposure waits for the dome even once the light is clear" {
+  start_observing()
+  skip_to(100s)
+  send(owner, "goto 5 70")
+  for elapsed in [125s, 130s] {
+    skip_to(elapsed)
+    expect ask(owner, "expose 10") == "error dome_turning"
+  }
+
+  expect_polled("blocked=0.000")
+  skip_to(140s)
+  expect ask(owner, "offset 0 10") == "ok"
+  expect_exposure_to_start(10)
 }
 
 test "an offset outlasts a flip and a controller, but not a goto" {
