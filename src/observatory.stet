@@ -126,6 +126,11 @@ fn Observatory.is_dome_in_place(self) -> Bool {
   @dome.azimuth == slit_azimuth_for(@mount)
 }
 
+// Whether the dome is ready for an exposure. `tick` and `obey` claim just when that changes.
+fn Observatory.has_dome_caught_up(self) -> Bool {
+  @mount.is_tracking() and @dome_jam is not :on and @is_dome_in_place()
+}
+
 // Half a turn of the dome takes 45 seconds, so this leaves room for its goal to jump many times.
 const max_dome_ticks = 6000
 
@@ -333,6 +338,13 @@ fn Observatory.tick(edit self) {
     slit_error(moved, @dome) == max(slit_error(moved, old @dome) - 4 * angle.degree / 10, 0)
   }
 
+  // A working dome has caught up once its slit is in place for a tracking mount. However far it
+  // then falls behind, that lasts until the mount stops tracking, as in a flip, or the dome jams.
+  claim @has_dome_caught_up()
+    == (@mount.is_tracking()
+      and @dome_jam is not :on
+      and (slit_error(@mount, @dome) == 0 or old @has_dome_caught_up()))
+
   // A closing shutter gets nearer to shut with every tick.
   claim if not old @shutter.is_told_to_open() { @shutter.travel == max(old @shutter.travel - 1, 0) }
 
@@ -410,6 +422,7 @@ pub fn Observatory.disconnect(edit self, client: ClientId) {
   claim @mount == old @mount and @dome == old @dome and @is_raining == old @is_raining
   claim @shutter.travel == old @shutter.travel
   claim @dome_jam == old @dome_jam and @mount_jam == old @mount_jam and @loss == old @loss
+  claim @has_dome_caught_up() == old @has_dome_caught_up()
 
   // The next client learns what happened, and never takes a cut exposure for a whole one.
   claim if old @is_controlled_by(client) {
@@ -500,6 +513,14 @@ pub fn Observatory.obey(edit self, client: ClientId, command: Command) fails Ref
         == (old @is_controlled_by(client) and old @is_ready() and old @mount.can_track_for(length))
       and @exposure == if succeeds { :running(length) } else { old @exposure }
   }
+
+  // A dome that has caught up stays so through offsets, and any other command that leaves the mount
+  // tracking and the dome free. But after any accepted `goto`, its slit has to be in place again.
+  spec is_sent_anew = succeeds and command is :goto(_)
+  claim @has_dome_caught_up()
+    == (@mount.is_tracking()
+      and @dome_jam is not :on
+      and (slit_error(@mount, @dome) == 0 or (old @has_dome_caught_up() and not is_sent_anew)))
 
   // The weather is what the latest `rain` said.
   claim @is_raining == if command is :rain(is_raining) { is_raining } else { old @is_raining }
@@ -637,7 +658,8 @@ spec fn Observatory.gives_cause_for(
     (:expose(_), :not_tracking) => not @mount.is_tracking()
     (:expose(_), :shutter_not_open) => not @shutter.is_open()
     (:expose(_), :dome_jammed) => @dome_jam is :on
-    (:expose(_), :dome_turning) => slit_error(@mount, @dome) > 0 and @dome_jam is not :on
+    (:expose(_), :dome_turning) =>
+      slit_error(@mount, @dome) > 0 and @dome_jam is not :on and not @has_dome_caught_up()
     (:expose(length), :flip_needed) => @mount.ticks_to_flip() is some(left) and left < length
     (:expose(length), :star_sets) => @mount.ticks_to_set() is some(left) and left < length
     else => false
@@ -735,7 +757,7 @@ spec fn Observatory.is_ready(self) -> Bool {
     and @mount.is_tracking()
     and @shutter.is_open()
     and @dome_jam is not :on
-    and slit_error(@mount, @dome) == 0
+    and @has_dome_caught_up()
 }
 
 fn Observatory.exposure_refusal(self, length: exposure.Length) -> Refusal? {
@@ -743,7 +765,7 @@ fn Observatory.exposure_refusal(self, length: exposure.Length) -> Refusal? {
   if not @mount.is_tracking() { return :not_tracking }
   if not @shutter.is_open() { return :shutter_not_open }
   if @dome_jam is :on { return :dome_jammed }
-  if not @is_dome_in_place() { return :dome_turning }
+  if not @has_dome_caught_up() { return :dome_turning }
   overrun_refusal(@mount, length)
 }
 

@@ -327,6 +327,45 @@ test "beside any edge, the tube is on the star plus the latest accepted offset" 
   expect observatory.loss.share() == 0.0
 }
 
+// While the mount tracks, the dome is no reason to refuse an exposure, and lets all the light in.
+fn Observatory.expect_dome_ready(self) {
+  if @mount.is_tracking() {
+    expect @exposure_refusal(1) != :dome_turning and @blocked() == 0.0
+  }
+}
+
+test "once the dome has caught up, an exposure may start amid any offsets, and loses no light" (
+  latitude: Latitude,
+  destination: Destination,
+  corrections: List<Correction>,
+) {
+  set_time_limit(120s)
+  var observatory = opened_at(latitude)
+
+  // The slew takes up to 1300 ticks, and a star that's near the top has to be there afterward.
+  star = observatory.star_for(destination)
+  right_ascension = angle.bearing(star.right_ascension + 1300 * sky.turn_per_tick)
+  observatory.obey(owner, :goto(Star { ..star, right_ascension })) catch :below_horizon { return }
+  observatory.run(1300)
+  observatory.run(observatory.dome_ticks_left() else panic("it isn't jammed"))
+
+  for correction in corrections {
+    if not observatory.mount.is_tracking() { return }
+    offset = Offset {
+      right_ascension: correction.east * angle.arcsecond,
+      declination: correction.north * angle.arcsecond,
+    }
+
+    observatory.obey(owner, :offset(offset)) catch _ {}  // A refusal is fine.
+    observatory.expect_dome_ready()
+    length = Int(correction.ticks_after) + 1
+    observatory.obey(owner, :expose(length)) catch :flip_needed | :star_sets { continue }
+    observatory.run(length)
+    expect observatory.exposure == :done and observatory.loss.blocked_rays == 0
+    observatory.expect_dome_ready()
+  }
+}
+
 type Step =
   | pass(seconds: u8)
   | point(hour_degrees: i8, declination: Latitude)
