@@ -13,9 +13,10 @@ The ticket for `offset` lists four refusals, but a few offsets that pass them wo
 5. Once the dome has caught up, its slit stays in front of the telescope, and none of the light is blocked, until the dome jams.
 6. Only one client is in control at a time, and nobody else can move the telescope.
 7. A jammed part never moves. A mount that has jammed stays still until the controller sends it somewhere after it's freed.
-8. An exposure that a jammed mount cut short is never called `done`, and one during which the dome never jammed loses no light.
+8. An exposure that a jammed mount cut short is never called `done`, and one during which the dome never jammed loses no light, however soon after an offset it starts.
 9. While the mount tracks, it points at the coordinates that `goto` gave plus the latest accepted offset, from the tick after that offset on, however many came before.
 10. A refused offset moves nothing, and leaves a running exposure alone.
+11. Once the dome has caught up, neither offsets nor tracking get an exposure refused with `dome_turning`. Only an accepted `goto`, a flip or a jam of the dome makes it catch up again.
 
 ## Other rules that a user would notice
 - Time moves in ticks of 0.1 s of the observatory's time. An exposure's length, or the wait before a jam, is read to the nearest microsecond, and rounded up to a whole tick.
@@ -32,7 +33,8 @@ The ticket for `offset` lists four refusals, but a few offsets that pass them wo
 - During a slew, the dome turns straight to where it will be needed, so light may be blocked on the way.
 - Any well-formed command from the controller breaks its silence, even one that's refused. A malformed or unfinished line doesn't.
 - An offset is read to the nearest nanoarcsecond. Like the other commands' numbers, it may have an exponent, as in `1e-3`.
-- An offset moves the tube at once, and the dome follows from the next tick. So an `expose` in the same tick gets `dome_turning`.
+- An offset moves the tube at once, and the dome follows from the next tick.
+- A `goto` or a jam that leaves the slit in place holds up no exposure, since the dome has caught up again at once. A refused `goto` doesn't count, and nor does a jam that's still waiting.
 - A blank line gets `bad_arguments`, and the connection stays open.
 - A connection that sends nothing for a minute longer than the silence limit is closed.
 - `closed_by` keeps the first reason, if a second comes before the shutter is opened again.

@@ -57,6 +57,8 @@ Send one command on a line of up to 256 bytes, and get one line back: `ok` or `e
 
 Anyone may send the first five, and the rest are refused with `not_in_control` unless the controller sends them. If several refusals apply, the first that's listed is given. A command that's written wrongly gets `bad_arguments`. After `unknown_command`, `line_too_long` or `server_full`, the server hangs up.
 
+An exposure gets `dome_turning` until the dome has caught up with the tracking telescope, which is when `dome_left` reaches 0. After that, it doesn't again until the next accepted `goto`, flip or jam of the dome. Offsets and tracking can leave the slit behind, for up to a minute near the top of the dome, but they block no light. So an exposure may start while `dome_left` is above 0.
+
 The controller has to send a command, such as `poll`, within each `--silence`. If it doesn't, or it disconnects, it loses control and the shutter closes. After that or after rain, the shutter stays closed until a controller sends `open`.
 
 A poll's angles are in degrees, with azimuth from north through east. Its durations are in the observatory's seconds.
@@ -111,6 +113,7 @@ These rules are proved of the simulation, for any commands from any clients and 
 - **Control.** Any other client can set the weather, jam or free a part, and take control while it's free. Nothing else that it sends changes anything, and nor does its leaving.
 - **Commands.** The controller's command is refused only for a reason that the table above lists for it, and the reason given is true. A refusal breaks the silence, and changes nothing else. A command that's accepted does its job to the mount, the shutter and the exposure, and no more.
 - **The dome.** Unless it's jammed, each tick turns the slit toward where the line of sight meets the dome, at full speed until it gets there. During a slew, it turns toward where it will be needed at the end. That the light then gets through is only tested.
+- **Catching up.** A dome that isn't jammed has caught up as soon as its slit is in place while the mount tracks. From then on, no exposure gets `dome_turning` until a `goto` is accepted, the dome jams or the mount stops tracking, as it does in a flip. After any of those, no exposure starts until the slit has been in place again.
 - **Jams.** A jammed part never moves, and a mount that has jammed stays still until the controller sends it somewhere after it's freed. A waiting jam begins exactly on time, and until then the part works and the same commands are accepted. Only `jam` and `unjam` set, replace or clear one. The rules above for the pier and the shutter hold whatever is jammed or freed.
 - **Lost light.** Each exposure starts with no light lost. On each tick that it runs with the slit out of place, the light that's blocked is added to its loss. Once it ends, the figure stands until the next one starts. That a slit that's in place blocks nothing is only tested.
 
@@ -122,7 +125,7 @@ All of these rules share three gaps:
 Only tested:
 - The trigonometry: sidereal time, whether a star is up and when it sets, the line of sight, and the share of light blocked (to about 0.005).
 - That the zone keeps a solid tube 5 cm clear of a solid pier, and that a dome that has caught up blocks no light, even at the top, where it falls behind.
-- That `exposure_blocked` is the mean of `blocked`, that an exposure during which the dome never jammed loses no light, and that the server keeps up with a jammed dome at `--speed 1000`.
+- That `exposure_blocked` is the mean of `blocked`, that an exposure during which the dome never jammed loses no light, however soon after an offset it starts, and that the server keeps up with a jammed dome at `--speed 1000`.
 - That a waiting jam doesn't show in `dome_left`, and the order of the refusals for commands other than `offset`.
 - That a slew, the dome and the shutter each arrive on the tick that was predicted. That a dome that isn't jammed catches up within ten minutes is checked on every poll.
 - Parsing, the options, turning `--silence` into ticks, and the replies' text.

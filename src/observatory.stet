@@ -42,6 +42,7 @@ pub type Observatory {
   pub readonly mount: Mount,
   goto_star: Star? = none,  // from the latest accepted `goto`, without any offset
   pub readonly dome: Dome,
+  had_dome_caught_up: Bool = false,  // before the latest tick or offset, with no goto or jam since
   pub readonly shutter: Shutter = Shutter(),
   pub readonly exposure: Exposure = :not_started,
   pub readonly loss: Loss = Loss {},  // of the latest exposure
@@ -74,6 +75,9 @@ pub type Observatory {
     (old @dome_jam is not :on or @dome == old @dome)
       and (old @mount_jam is not :on or @mount == old @mount)
   }
+
+  // A dome that's freed has to catch up again.
+  claim if @dome_jam is :on { not @had_dome_caught_up }
 
   // The shutter never reopens by itself. `obey` says which command opens it.
   claim every method except [obey] {
@@ -126,9 +130,10 @@ fn Observatory.is_dome_in_place(self) -> Bool {
   @dome.azimuth == slit_azimuth_for(@mount)
 }
 
-// Whether the dome is ready for an exposure. `tick` and `obey` claim just when that changes.
+// Whether the dome is ready for an exposure. Offsets and tracking can leave the slit behind, but
+// never far enough to block any light, so they don't undo this.
 fn Observatory.has_dome_caught_up(self) -> Bool {
-  @mount.is_tracking() and @dome_jam is not :on and @is_dome_in_place()
+  @mount.is_tracking() and @dome_jam is not :on and (@had_dome_caught_up or @is_dome_in_place())
 }
 
 // Half a turn of the dome takes 45 seconds, so this leaves room for its goal to jump many times.
@@ -370,6 +375,7 @@ fn Observatory.tick(edit self) {
       }
   }
 
+  @had_dome_caught_up = @has_dome_caught_up()
   @elapsed_ticks += 1
   @sidereal_time = angle.bearing(@sidereal_time + sky.turn_per_tick)
   was_exposing = @exposure.is_running()
@@ -575,7 +581,10 @@ fn Observatory.jam_of(self, part: Part) -> Jam {
 
 fn Observatory.set_jam(edit self, part: Part, jam: Jam) {
   match part {
-    :dome => @dome_jam = jam
+    :dome => {
+      if jam is :on { @had_dome_caught_up = false }
+      @dome_jam = jam
+    }
     :mount => {
       if jam is :on {
         if @exposure.is_running() { @exposure = :interrupted_by_jam }
@@ -598,6 +607,7 @@ fn Observatory.go_to(edit self, star: Star) fails Refusal {
   (pointing, ticks_to_set) = @locate(star)
   @mount.follow(pointing, ticks_to_set)
   @goto_star = star
+  @had_dome_caught_up = false
 }
 
 fn Observatory.apply_offset(edit self, offset: Offset) fails Refusal {
@@ -612,6 +622,7 @@ fn Observatory.apply_offset(edit self, offset: Offset) fails Refusal {
     fail refusal
   }
 
+  @had_dome_caught_up = @has_dome_caught_up()
   @mount = shifted
 }
 

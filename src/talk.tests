@@ -312,6 +312,46 @@ test "after a new goto, an exposure waits for the dome even once the light is cl
   expect_exposure_to_start(10)
 }
 
+test "a goto or a jam that moves nothing makes an exposure wait only if the slit is behind" {
+  lines: List<Str> = each(["goto 4.1497 41.970"], ["jam dome", "unjam dome"])
+  start_observing("4.1497 41.970")
+  skip_to(120s)
+  for line in lines + ["offset 10 0", "expose 1", "offset 0 0"] { send(owner, line) }
+
+  skip_to(210s)
+  for line in lines { send(owner, line) }
+  for elapsed in [210s, 240s] {
+    skip_to(elapsed)
+    expect ask(owner, "expose 10") == "error dome_turning"
+  }
+
+  skip_to(250s)
+  expect_exposure_to_start(10)
+}
+
+test "a dome that's behind stays ready through whatever isn't a goto, a flip or its own jam" {
+  start_observing("4.1497 41.970")
+  skip_to(205s)
+  expect ask(owner, "goto 18 0") == "error below_horizon"
+  for line in ["unjam dome", "unjam mount", "jam dome 5.1", "control"] { send(owner, line) }
+  skip_to(210s)
+  expect_exposure_to_start(1)
+
+  skip_to(212s)
+  send(owner, "unjam dome")
+  expect ask(owner, "expose 1") == "error dome_turning"
+}
+
+// A flip takes a minute, which is longer than the dome needs.
+test "a dither and an exposure may come on the very tick that a flip ends" {
+  start_observing("6.5 32")
+  skip_to(3020s)
+  expect ask(owner, "expose 10") == "error not_tracking"
+  skip_to(3020s + (Duration.from_float_seconds(number("slew_left")) else panic("it's a minute")))
+  send(owner, "offset 10 0")
+  expect_exposure_to_start(10)
+}
+
 test "an offset outlasts a flip and a controller, but not a goto" {
   start_observing("6.5 32")
   skip_to(100s)
