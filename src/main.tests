@@ -306,7 +306,24 @@ test "a connection is closed once it's been idle for a minute longer than the si
     wait(silence + 59s)
     expect not write_bytes("a", "", 500ms).is_closed()
     end = write_bytes("a", "", 1s)
-    expect end.is_closed() and end.bytes() == ""
+    expect end.is_closed() and end.bytes() == "error idle\n"
+  })
+}
+
+test "an idle watcher is told why it's closed, and one that keeps polling can still make it rain"
+    with scenarios {
+  with_server(["--silence", "1s"], () => {
+    expect ask("b", "poll").starts_with("ok ")
+    for _ in 0..2 {
+      expect ask("c", "poll").starts_with("ok ")
+      wait(30s)
+    }
+
+    expect ask("c", "poll").starts_with("ok ")
+    end = write_bytes("b", "", 1s)
+    expect end.is_closed() and end.bytes() == "error idle\n"
+    wait(4s)
+    expect ask("c", "rain on") == "ok"
   })
 }
 
