@@ -327,6 +327,71 @@ test "an idle watcher is told why it's closed, and one that keeps polling can st
   })
 }
 
+type Sent = nothing | command | part_of_a_line | bad_arguments | unknown_command | long_line
+
+// Returns the bytes, and the reply to them.
+table Sent.exchange(self) -> (Text, Text) {
+  :nothing         => ("", "")
+  :command         => ("control\n", "ok\n")
+  :part_of_a_line  => (" ", "")
+  :bad_arguments   => ("poll now\n", "error bad_arguments\n")
+  :unknown_command => ("hello\n", "error unknown_command\n")
+  :long_line       => ("x".repeat(300), "error line_too_long\n")
+}
+
+type PauseSeconds = Int where 0 <= it <= 100
+
+test "whatever a client sends and however it pauses, it's never closed without the true reason" (
+  steps: List<(Sent, PauseSeconds)>,
+) with scenarios {
+  with_server(() => {
+    expect ask("a", "control") == "ok"
+    var heard_at = Clock.monotonic()
+    for (sent, pause) in steps.first_items(20) {
+      (bytes, wanted) = sent.exchange()
+      if sent is not :nothing { heard_at = Clock.monotonic() }
+      reply = write_bytes("a", bytes, 100ms)
+      expect reply.bytes() == wanted
+      expect reply.is_closed() == (sent is :unknown_command | :long_line)
+      if reply.is_closed() { return }
+
+      heard = write_bytes("a", "", Duration.from_seconds(pause))
+      expect heard.is_closed() == (Clock.monotonic() - heard_at >= 90s)
+      expect heard.bytes() == if heard.is_closed() { "error idle\n" } else { "" }
+      if heard.is_closed() { return }
+    }
+  })
+}
+
+// The real server has room for too many connections for a scene to fill it.
+fn serve_one_connection() -> u8 {
+  site = Site { latitude: 0, longitude: 0 }
+  with Shared = state.new(Observatory(site, Clock.now(), 300), 1) {
+    _ = listener.serve(
+      "127.0.0.1",
+      8090,
+      listener.Options { ..talk.options(30s), max_connections: 1 },
+      _ => {},
+      connection => talk.handle_connection(edit connection),
+      talk.send_goodbye,
+    )
+  }
+
+  0
+}
+
+test "a connection that's closed short of the idle limit isn't told that it's idle" with scenarios {
+  is_shutdown = each(false, true)
+  last_sent = each("", "pol")
+  scenarios.run(serve_one_connection, () => {
+    expect not write_bytes("unused", last_sent, 10s).is_closed()
+    if is_shutdown { send_sigterm() } else { expect ask("newcomer", "control") == "ok" }
+
+    end = write_bytes("unused", "", 5s)
+    expect end.is_closed() and end.bytes() == if is_shutdown { "" } else { "error server_full\n" }
+  })
+}
+
 test "a controller that keeps polling keeps its connection and its exposure" with scenarios {
   with_server(() => {
     start_exposing()
