@@ -36,7 +36,8 @@ The ticket for `offset` lists four refusals, but a few offsets that pass them wo
 - An offset moves the tube at once, and the dome follows from the next tick.
 - A `goto` or a jam that leaves the slit in place holds up no exposure, since the dome has caught up again at once. A refused `goto` doesn't count, and nor does a jam that's still waiting.
 - A blank line gets `bad_arguments`, and the connection stays open.
-- A connection that sends nothing for a minute longer than the silence limit is closed.
+- Any byte starts a connection's idle limit again, even one of a malformed or unfinished line.
+- A full server may make room by closing a connection that has yet to send a line, which gets `server_full`. A shutdown closes connections without a line.
 - `closed_by` keeps the first reason, if a second comes before the shutter is opened again.
 - An exposure that's cut short never resumes. There are no dark frames, since an exposure needs an open shutter.
 - A waiting jam begins at the end of its last tick, just as if `jam` were sent then. So if the controller's silence runs out on that same tick, the exposure is `interrupted_by_silence`.

@@ -55,7 +55,9 @@ Send one command on a line of up to 256 bytes, and get one line back: `ok` or `e
 | `expose SECONDS` | Starts an exposure | `exposing`, `not_tracking`, `shutter_not_open`, `dome_jammed`, `dome_turning`, `flip_needed`, `star_sets` |
 | `abort` | Aborts any exposure | |
 
-Anyone may send the first five, and the rest are refused with `not_in_control` unless the controller sends them. If several refusals apply, the first that's listed is given. A command that's written wrongly gets `bad_arguments`. After `unknown_command`, `line_too_long` or `server_full`, the server hangs up.
+Anyone may send the first five, and the rest are refused with `not_in_control` unless the controller sends them. If several refusals apply, the first that's listed is given. A command that's written wrongly gets `bad_arguments`. After `unknown_command`, `line_too_long`, `server_full` or `idle`, the server hangs up.
+
+Any connection that sends nothing for a minute longer than `--silence` gets the line `error idle`, unasked, and is closed. That's 90 s of real time by default, so a connection that's kept for the weather or for jams has to send a `poll` now and then.
 
 An exposure gets `dome_turning` until the dome has caught up with the tracking telescope, which is when `dome_left` reaches 0. After that, it doesn't again until the next accepted `goto`, flip or jam of the dome. Offsets and tracking can leave the slit behind, for up to a minute near the top of the dome, but they block no light. So an exposure may start while `dome_left` is above 0.
 
@@ -129,5 +131,5 @@ Only tested:
 - That a waiting jam doesn't show in `dome_left`, and the order of the refusals for commands other than `offset`.
 - That a slew, the dome and the shutter each arrive on the tick that was predicted. That a dome that isn't jammed catches up within ten minutes is checked on every poll.
 - Parsing, the options, turning `--silence` into ticks, and the replies' text.
-- That a malformed line doesn't break the silence, and that an idle connection is closed.
+- That a malformed line doesn't break the silence, and that a connection gets `error idle` and is closed just when it reaches the idle limit.
 - Telling connections apart, noticing a disconnection, and keeping step with the real clock.

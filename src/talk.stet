@@ -51,6 +51,7 @@ pub fn send_goodbye(socket: net.Conn, reason: listener.EndReason) {
   match reason {
     :full => _ = Net.write(socket, "error server_full\n")
     :too_long => _ = Net.write(socket, "error line_too_long\n")
-    :draining | :idle | :stopped(_) | :closed | :aborted => {}
+    :idle => _ = Net.write(socket, "error idle\n")
+    :draining | :stopped(_) | :closed | :aborted => {}
   }
 }
