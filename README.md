@@ -99,8 +99,8 @@ The two parts jam separately, and a jam outlasts connections and controllers. A 
 
 ## The observatory
 - **The mount** is a German equatorial, whose axes slew at 3°/s. They cross 0.2 m east of the dome's center, 0.3 m south and 0.4 m up. The tube hangs 0.6 m from there, and has a 0.4 m aperture.
-- **The keep-out zone** is wherever the hour axis is more than 105° from counterweight-down. It begins at 95° if the declination axis is within 30° of where it would stand the tube vertically on the meridian. So a star can be tracked for an hour past the meridian, or for 20 minutes if it passes within 30° of the zenith.
-- **The side** is whichever can track for longer. The mount flips by itself at the zone's edge. To flip early, send the same `goto` again, which changes sides once the star is within that same hour or 20 minutes of the meridian.
+- **The keep-out zone** is wherever the hour axis is more than 105° from counterweight-down. It begins at 95° if the declination axis is within 30° of where it would stand the tube vertically on the meridian. So a star can be tracked for an hour past the meridian, or for 20 minutes if it's within 30° of the zenith at that crossing. The crossings above and below the pole count separately: at the default site, a star at declination 60 has 20 minutes above the pole, and an hour below it.
+- **The side** is whichever can track for longer. The mount flips by itself at the zone's edge. To flip early, send the same `goto` again, which changes sides once the star is within that crossing's hour or 20 minutes of the meridian.
 - **The dome** is a hemisphere of radius 2.5 m that turns at 4°/s. Its slit is 1 m wide, and runs 0.5 m past the zenith. The shutter's leaves part sideways in 20 s.
 
 ## What's proved, and what's tested

@@ -50,6 +50,14 @@ fn expect_angle(name: Str, degrees: F64) { expect number(name).is_near(degrees, 
 
 fn expect_share(name: Str, share: F64) { expect number(name).is_near(share, 0.005) }
 
+// Each star is 54 minutes short of the meridian, and only the second crosses it near the zenith.
+test "a star has an hour on each side of the meridian below the pole, and 20 minutes above it" {
+  (star, flip_in) = each(("18.9 60", 47514.9), ("6.9 60", 4432.9))
+  send(owner, "control")
+  expect ask(owner, "goto {star}").starts_with("ok side=west ")
+  expect number("flip_in").is_near(flip_in, 0.5)
+}
+
 fn jam_the_dome_in_an_exposure(seconds: Int) {
   start_observing()
   skip_to(100s)
