@@ -78,6 +78,17 @@ fn poll_in_a_crowd(port: net.Port) {
   })
 }
 
+// Waiting for the reply to `release` means that a client never races its own old connection.
+fn reconnect_at_once(port: net.Port) {
+  ask_until(net.connect("127.0.0.1", port), "poll", "control=free")
+  for _ in 0..1000 {
+    client = net.connect("127.0.0.1", port)
+    for line in ["control", "release"] {
+      if ask(client, line) != "ok\n" { panic("{line} was refused") }
+    }
+  }
+}
+
 fn main() {
   program = Env.get("PROGRAM") else panic("PROGRAM isn't set")
   port = settings.port("PORT") else panic("PORT isn't set")
@@ -97,6 +108,7 @@ fn main() {
   ask_until(net.connect("127.0.0.1", port), "poll", "closed shutter_left=0.0 closed_by=disconnect")
   expose_behind_a_jammed_dome(port)
   guide_as_fast_as_possible(port)
+  reconnect_at_once(port)
   poll_in_a_crowd(port)
 
   // On Windows, :term is a kill.
