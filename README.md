@@ -63,6 +63,8 @@ An exposure gets `dome_turning` until the dome has caught up with the tracking t
 
 The controller has to send a command, such as `poll`, within each `--silence`. If it doesn't, or it disconnects, it loses control and the shutter closes. After that or after rain, the shutter stays closed until a controller sends `open`.
 
+A command breaks the silence only when the server reads it, and time that the server spends paused counts as silence. So if the server is suspended for longer than `--silence`, even a controller that kept sending is dropped, and its exposure ends as `interrupted_by_silence`.
+
 After a disconnection, control is free only once the server has noticed it. So a controller that reconnects at once can get `control_taken` from its own old connection. It can ask again, or avoid that by sending `release` and waiting for its `ok` before it leaves.
 
 A poll's angles are in degrees, with azimuth from north through east. Its durations are in the observatory's seconds.
@@ -134,4 +136,4 @@ Only tested:
 - That a slew, the dome and the shutter each arrive on the tick that was predicted. That a dome that isn't jammed catches up within ten minutes is checked on every poll.
 - Parsing, the options, turning `--silence` into ticks, and the replies' text.
 - That a malformed line doesn't break the silence, and that a connection gets `error idle` and is closed just when it reaches the idle limit.
-- Telling connections apart, noticing a disconnection, taking control straight after a `release`, and keeping step with the real clock.
+- Telling connections apart, noticing a disconnection, taking control straight after a `release`, and keeping step with the real clock, even through a pause.

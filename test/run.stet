@@ -89,9 +89,26 @@ fn reconnect_at_once(port: net.Port) {
   }
 }
 
-fn main() {
+// The polls wait unread while the server is suspended, so they don't break the silence.
+fn poll_through_a_pause(server: exec.Child, port: net.Port) {
+  client = net.connect("127.0.0.1", port)
+  for line in ["control", "open", "goto 8.5 80", "expose 9000"] { ask_until(client, line, "ok") }
+  if Exec.signal(server, :stop, false) is not :done { panic("the server wasn't suspended") }
+  for _ in 0..6 {
+    _ = tasks.sleep(500ms)
+    client.add("poll\n".bytes)
+  }
+
+  if Exec.signal(server, :cont, false) is not :done { panic("the server wasn't resumed") }
+  replies = ask(client, "poll")
+  (first, _) = replies.cut('\n')
+  if not first.contains("control=free") or not first.contains("exposure=interrupted_by_silence") {
+    panic("the pause didn't count: {first}")
+  }
+}
+
+fn start_server(port: net.Port, silence: Duration) -> exec.Child {
   program = Env.get("PROGRAM") else panic("PROGRAM isn't set")
-  port = settings.port("PORT") else panic("PORT isn't set")
   command = exec.any_program(program, [
     "--listen",
     "127.0.0.1:{port}",
@@ -99,11 +116,18 @@ fn main() {
     "2027-01-08T06:16:00Z",
     "--speed",
     "1000",
+    "--silence",
+    "{silence}",
   ])
   :started(server) = exec.start(command, exec.Start { output: :pipe, error: :inherit })
     else panic("the server didn't start")
   if Exec.stream(server, :output)?.next() is none { panic("the server didn't start") }
+  server
+}
 
+fn main() {
+  port = settings.port("PORT") else panic("PORT isn't set")
+  server = start_server(port, 30s)
   observe_through_a_flip(port)  // Its client hangs up at the end.
   ask_until(net.connect("127.0.0.1", port), "poll", "closed shutter_left=0.0 closed_by=disconnect")
   expose_behind_a_jammed_dome(port)
@@ -116,4 +140,6 @@ fn main() {
   if stopped is not :exited(0) and Process.system() is not :windows {
     panic("the server didn't stop cleanly")
   }
+
+  if Process.system() is not :windows { poll_through_a_pause(start_server(port, 2s), port) }
 }
