@@ -1,10 +1,5 @@
 # Notes
 
-## Open questions
-The ticket for `offset` lists four refusals, but a few offsets that pass them would break a rule. Those are refused too, after the four. Is that what's wanted?
-1. **An offset that would take the tube into the keep-out zone, or across its corner,** gets `flip_needed` (rule 1). It needn't be close to a flip: the zone starts 10° sooner for an upright tube, so an arcsecond of declination can do it. The mount could flip instead when nothing is exposing, but the ticket promises the same side, and `tracking` throughout.
-2. **An offset that would bring a flip before a running exposure ends** gets `flip_needed` (rule 2). **One that would make the position set before then** gets `star_sets`, as the exposure itself would have. Otherwise the mount would stop, and a trailed frame would be called `done`. The offset could cut the exposure short instead, but the ticket says that it goes on.
-
 ## Rules that must always hold
 1. No move takes the tube through the pier's keep-out zone, whether it's a slew, tracking, an offset or a flip, and whatever is jammed or freed.
 2. An exposure is refused if a flip would be needed before it ends, and so is an offset that would bring one that soon, so no flip ever ruins one.

@@ -59,7 +59,7 @@ Anyone may send the first five, and the rest are refused with `not_in_control` u
 
 Any connection that sends nothing for a minute longer than `--silence` gets the line `error idle`, unasked, and is closed. That's 90 s of real time by default, so a connection that's kept for the weather or for jams has to send a `poll` now and then.
 
-An exposure gets `dome_turning` until the dome has caught up with the tracking telescope, which is when `dome_left` reaches 0. After that, it doesn't again until the next accepted `goto`, flip or jam of the dome. Offsets and tracking can leave the slit behind, for up to a minute near the top of the dome, but they block no light. So an exposure may start while `dome_left` is above 0.
+An exposure gets `dome_turning` until the dome has caught up with the tracking telescope, which is when `dome_left` reaches 0. After that, it doesn't again until the next accepted `goto`, flip or jam of the dome. Offsets and tracking can leave the slit behind, for about a minute near the top of the dome, but they block no light. So an exposure may start while `dome_left` is above 0.
 
 The controller has to send a command, such as `poll`, within each `--silence`. If it doesn't, or it disconnects, it loses control and the shutter closes. After that or after rain, the shutter stays closed until a controller sends `open`.
 
@@ -94,6 +94,8 @@ An offset is added to the coordinates of the latest accepted `goto`, with no all
 The tube moves at once, on the same side of the pier, and a running exposure goes on. The mount then follows the shifted position as it would a star, and polls describe that position, so `flip_in` and `sets_in` change too.
 
 A refused offset leaves the one before in force. It gets `flip_needed` if the keep-out zone is in the way of the move. During an exposure, it gets `flip_needed` or `star_sets` if the shifted position would need a flip or set before the end, for whichever comes first. These replies have no fields.
+
+Even `offset 0 0` can be refused, since returning to the star is a move like any other. An offset can also get `flip_needed` while polls say `flip_in=none`, since polls describe only the position that's in force, and an arcsecond of declination can bring the zone's edge 10° nearer.
 
 ### Jams
 The two parts jam separately, and a jam outlasts connections and controllers. A new `jam` replaces one that's waiting for that part, and changes nothing if it's already jammed. A waiting jam gives no warning: refusals and the other countdowns are as they'd be without it.

@@ -437,6 +437,21 @@ test "an offset that would take the tube into the keep-out zone is refused" {
   expect_polled("mount=tracking side={side}")
 }
 
+test "an offset can get flip_needed when no flip is coming" {
+  start_observing("6.7 2")
+  skip_to(100s)
+  expect_polled("flip_in=none")
+  expect ask(owner, "offset 0 1") == "error flip_needed"
+}
+
+test "even an offset back to the star can be refused" {
+  start_observing("7.5 2.01")
+  skip_to(100s)
+  send(owner, "offset 0 -60")
+  skip_to(7000s)
+  expect ask(owner, "offset 0 0") == "error flip_needed"
+}
+
 test "an offset is refused if it would bring a flip or the horizon into a running exposure" {
   (star, seconds, line, refusal) = each(
     ("6.5 32", 2890, "offset -300 0", "flip_needed"),
