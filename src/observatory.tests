@@ -263,6 +263,43 @@ test "no light is lost when offsets throw the line of sight across the top of th
   expect observatory.exposure == :done and observatory.loss.share() == 0.0
 }
 
+fn Observatory.mount_after(self, count: Int) -> Mount {
+  var mount = copy @mount
+  for _ in 0..count { mount.tick() }
+  mount
+}
+
+// Returns the offset after which a tick leaves the slit furthest from that azimuth.
+fn Observatory.offset_away_from(self, azimuth: Bearing) -> Offset {
+  shift = 300 * angle.arcsecond
+  corners = [(shift, shift), (shift, -shift), (-shift, shift), (-shift, -shift)].map(
+    ((east, north)) => Offset { right_ascension: east, declination: north }
+  )
+  corners.max_by(offset => {
+    var later = copy self
+    later.obey(owner, :offset(offset)) catch _ {}
+    later.run(1)
+    angle.signed(later.dome.azimuth - azimuth).abs()
+  }) else panic("there are four")
+}
+
+test "offsets can't keep the dome's back to a star that has passed over its top" {
+  set_time_limit(120s)
+  var observatory = opened_at(32 * degree)
+  top = through_the_top(observatory.site)
+  observatory.settle_on(observatory.star_at(top.hour_angle - degree, top.declination))
+  var ahead = observatory.mount_after(300)
+  observatory.obey(owner, :expose(hour))
+  for _ in 0..hour {
+    offset = observatory.offset_away_from(slit_azimuth_for(ahead))
+    observatory.obey(owner, :offset(offset)) catch _ {}  // A refusal is fine.
+    observatory.run(1)
+    ahead.tick()
+  }
+
+  expect observatory.exposure == :done and observatory.loss.share() == 0.0
+}
+
 test "an exposure's loss is the mean of what a poll at each of its ticks would call blocked" {
   set_time_limit(120s)
   (latitude, hour_angle, declination) = each((32, 5, 10), (-60, 0, -30), (80, 70, 0))
