@@ -300,6 +300,27 @@ test "offsets can't keep the dome's back to a star that has passed over its top"
   expect observatory.exposure == :done and observatory.loss.share() == 0.0
 }
 
+test "at any site, the worst offsets can't put a dome that has caught up in the light's way" (
+  latitude: Latitude,
+  misses_by: Arcseconds,
+  ticks_ahead: u8,
+) {
+  set_time_limit(120s)
+  var observatory = opened_at(latitude)
+  top = through_the_top(observatory.site)
+  declination = Latitude.of(top.declination + misses_by * angle.arcsecond) else return
+  observatory.settle_on(observatory.star_at(top.hour_angle - degree, declination))
+  var ahead = observatory.mount_after(2 * Int(ticks_ahead))
+  for count in 0..hour {
+    if not observatory.mount.is_tracking() { return }
+    offset = observatory.offset_away_from(slit_azimuth_for(ahead))
+    observatory.obey(owner, :offset(offset)) catch _ {}  // A refusal is fine.
+    if count % 100 == 0 { expect observatory.blocked() == 0.0 }
+    observatory.run(1)
+    ahead.tick()
+  }
+}
+
 test "an exposure's loss is the mean of what a poll at each of its ticks would call blocked" {
   set_time_limit(120s)
   (latitude, hour_angle, declination) = each((32, 5, 10), (-60, 0, -30), (80, 70, 0))
