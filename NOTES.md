@@ -1,5 +1,8 @@
 # Notes
 
+## Open question
+**An offset gets `dome_turning` if the dome had caught up, and the line of sight now meets it over 10 cm beyond the top, away from the slit.** No ticket lists this refusal. Without it, offsets that are aimed on every tick can keep the dome rocking there until it blocks the light (rules 5 and 8). The dome could instead finish a turn that it has begun, but it would then no longer always take the short way. Is the refusal what's wanted?
+
 ## Rules that must always hold
 1. No move takes the tube through the pier's keep-out zone, whether it's a slew, tracking, an offset or a flip, and whatever is jammed or freed.
 2. An exposure is refused if a flip would be needed before it ends, and so is an offset that would bring one that soon, so no flip ever ruins one.

@@ -47,7 +47,7 @@ Send one command on a line of up to 256 bytes, and get one line back: `ok` or `e
 | `control` | Makes this connection the controller | `control_taken` |
 | `release` | Gives up control, and closes the shutter | |
 | `goto RA DEC` | Slews to a star and tracks it. RA is in hours and DEC in degrees, as `5.5` or `05:30:00` | `exposing`, `mount_jammed`, `below_horizon` |
-| `offset RA DEC` | Shifts the tube from that star by so many arcseconds, each from -300 to 300 | `not_tracking`, `past_pole`, `below_horizon`, `flip_needed`, `star_sets` |
+| `offset RA DEC` | Shifts the tube from that star by so many arcseconds, each from -300 to 300 | `not_tracking`, `past_pole`, `below_horizon`, `flip_needed`, `star_sets`, `dome_turning` |
 | `park` | Points at the pole, with the counterweight down | `exposing`, `mount_jammed` |
 | `stop` | Halts the mount, and aborts any exposure | |
 | `open` | Opens the shutter | `raining` |
@@ -97,6 +97,8 @@ A refused offset leaves the one before in force. It gets `flip_needed` if the ke
 
 Even `offset 0 0` can be refused, since returning to the star is a move like any other. An offset can also get `flip_needed` while polls say `flip_in=none`, since polls describe only the position that's in force, and an arcsecond of declination can bring the zone's edge 10° nearer.
 
+Ordinary guiding never gets `dome_turning`. But after a star passes over the top of the dome, offsets that are aimed tick by tick can keep the dome rocking with its back to the tube. If they do that for about ten minutes, they're refused with that code until the dome has started round, so that no light is lost.
+
 ### Jams
 The two parts jam separately, and a jam outlasts connections and controllers. A new `jam` replaces one that's waiting for that part, and changes nothing if it's already jammed. A waiting jam gives no warning: refusals and the other countdowns are as they'd be without it.
 
@@ -126,7 +128,7 @@ These rules are proved of the simulation, for any commands from any clients and 
 - **Lost light.** Each exposure starts with no light lost. On each tick that it runs with the slit out of place, the light that's blocked is added to its loss. Once it ends, the figure stands until the next one starts. That a slit that's in place blocks nothing is only tested.
 
 All of these rules share three gaps:
-- **The trigonometry is taken on trust.** The proofs use the program's own answers for the sidereal time, whether a star is up, when it sets, where the line of sight meets the dome, and how much light is blocked. They assume that each calculation finishes. Of these answers, only which stars never set is proved.
+- **The trigonometry is taken on trust.** The proofs use the program's own answers for the sidereal time, whether a star is up, when it sets, where the line of sight meets the dome, whether the slit faces away from there, and how much light is blocked. They assume that each calculation finishes. Of these answers, only which stars never set is proved.
 - **The network and the clock are left out.** The proofs start from a command that has been parsed and a count of ticks, and end before the reply is written.
 - **A crash isn't ruled out.** Overflow and ranges are checked as the program runs.
 
@@ -134,6 +136,7 @@ Only tested:
 - The trigonometry: sidereal time, whether a star is up and when it sets, the line of sight, and the share of light blocked (to about 0.005).
 - That the zone keeps a solid tube 5 cm clear of a solid pier, and that a dome that has caught up blocks no light, even at the top, where it falls behind.
 - That `exposure_blocked` is the mean of `blocked`, that an exposure during which the dome never jammed loses no light, however soon after an offset it starts, and that the server keeps up with a jammed dome at `--speed 1000`.
+- That offsets can't hold the dome back until it blocks the light, and that only offsets that try to are refused with `dome_turning`.
 - That a waiting jam doesn't show in `dome_left`, and the order of the refusals for commands other than `offset`.
 - That a slew, the dome and the shutter each arrive on the tick that was predicted. That a dome that isn't jammed catches up within ten minutes is checked on every poll.
 - Parsing, the options, turning `--silence` into ticks, and the replies' text.

@@ -29,6 +29,15 @@ pub fn Dome.turn_toward(edit self, wanted: Bearing) {
 // Returns where the line of sight meets the dome's sphere.
 pub fn crossing(sight: Beam) -> Vector { exit_point(sight.origin, sight.direction) }
 
+// Whether the line of sight meets the dome over 10 cm beyond the top, toward the slit's end. No
+// light is blocked there yet, and a slit that's left to turn is never more than a few cm behind.
+pub fn Dome.has_back_to(self, sight: Beam) -> Bool { crossing(sight).dot(@forward()) < -0.1 }
+
+fn Dome.forward(self) -> Vector {
+  azimuth = angle.to_radians(@azimuth)
+  vec3(azimuth.sin(), azimuth.cos(), 0.0)
+}
+
 // The origin is inside the sphere, so the ray leaves it exactly once.
 fn exit_point(origin: Vector, direction: Vector) -> Vector {
   along = origin.dot(direction)
@@ -53,9 +62,8 @@ pub fn Dome.blocked_share(self, sight: Beam, opening: F64) -> F64 {
 }
 
 pub fn Dome.blocked_rays(self, sight: Beam, opening: F64) -> Int {
-  azimuth = angle.to_radians(@azimuth)
-  forward = vec3(azimuth.sin(), azimuth.cos(), 0.0)
-  sideways = vec3(azimuth.cos(), -azimuth.sin(), 0.0)
+  forward = @forward()
+  sideways = vec3(forward.y, -forward.x, 0.0)
   across = sight.direction.cross(sight.arm)
   passing = ray_offsets.count(offset => {
     point = exit_point(sight.origin + sight.arm * offset.x + across * offset.y, sight.direction)

@@ -136,6 +136,12 @@ fn Observatory.has_dome_caught_up(self) -> Bool {
   @mount.is_tracking() and @dome_jam is not :on and (@had_dome_caught_up or @is_dome_in_place())
 }
 
+// With the slit facing away, an offset can change which way round is shorter. One on every tick
+// could keep the dome rocking there, until tracking took the tube behind the slit's end.
+fn Observatory.is_dome_held_back(self) -> Bool {
+  @has_dome_caught_up() and @dome.has_back_to(beam.of_pose(@mount.pier, @mount.pose))
+}
+
 // Half a turn of the dome takes 45 seconds, so this leaves room for its goal to jump many times.
 const max_dome_ticks = 6000
 
@@ -622,6 +628,7 @@ fn Observatory.apply_offset(edit self, offset: Offset) fails Refusal {
     fail refusal
   }
 
+  if @is_dome_held_back() { fail Refusal.dome_turning }
   @had_dome_caught_up = @has_dome_caught_up()
   @mount = shifted
 }
@@ -693,7 +700,8 @@ spec fn Observatory.objection_to(self, offset: Offset) -> Refusal? {
     return :flip_needed
   }
 
-  if up_for < left { :star_sets } else { none }
+  if up_for < left { return :star_sets }
+  if @is_dome_held_back() { :dome_turning } else { none }
 }
 
 // The coordinates that `goto` gave plus an offset, unless that's past a pole.

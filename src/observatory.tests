@@ -288,16 +288,20 @@ test "offsets can't keep the dome's back to a star that has passed over its top"
   var observatory = opened_at(32 * degree)
   top = through_the_top(observatory.site)
   observatory.settle_on(observatory.star_at(top.hour_angle - degree, top.declination))
-  var ahead = observatory.mount_after(300)
+  var ahead = observatory.mount_after(300), refused_at = List<Int>()
   observatory.obey(owner, :expose(hour))
-  for _ in 0..hour {
+  for count in 0..hour {
     offset = observatory.offset_away_from(slit_azimuth_for(ahead))
-    observatory.obey(owner, :offset(offset)) catch _ {}  // A refusal is fine.
+    observatory.obey(owner, :offset(offset)) catch :dome_turning { refused_at.push(count) }
     observatory.run(1)
     ahead.tick()
   }
 
   expect observatory.exposure == :done and observatory.loss.share() == 0.0
+
+  // It takes ten minutes of this to be refused, and under a minute for the dome to get free.
+  first = refused_at.first() else panic("none was refused")
+  expect refused_at.all(count => 6000 < count < first + 600)
 }
 
 test "at any site, the worst offsets can't put a dome that has caught up in the light's way" (
@@ -414,7 +418,7 @@ test "once the dome has caught up, an exposure may start amid any offsets, and l
       declination: correction.north * angle.arcsecond,
     }
 
-    observatory.obey(owner, :offset(offset)) catch _ {}  // A refusal is fine.
+    observatory.obey(owner, :offset(offset)) catch refusal { expect refusal != :dome_turning }
     observatory.expect_dome_ready()
     length = Int(correction.ticks_after) + 1
     observatory.obey(owner, :expose(length)) catch :flip_needed | :star_sets { continue }

@@ -360,6 +360,14 @@ test "a dither and an exposure may come on the very tick that a flip ends" {
   expect_exposure_to_start(10)
 }
 
+test "a dome that faces away refuses no offset while it's jammed, or has yet to catch up" {
+  send(watcher, "jam dome")
+  start_observing()
+  skip_to(100s)
+  expect_polled("blocked=1.000")
+  for line in ["offset 10 0", "unjam dome", "offset 0 10"] { expect ask(owner, line) == "ok" }
+}
+
 test "an offset outlasts a flip and a controller, but not a goto" {
   start_observing("6.5 32")
   skip_to(100s)
