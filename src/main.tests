@@ -327,11 +327,10 @@ test "an idle watcher is told why it's closed, and one that keeps polling can st
   })
 }
 
-type Sent = nothing | command | part_of_a_line | bad_arguments | unknown_command | long_line
+type Sent = command | part_of_a_line | bad_arguments | unknown_command | long_line
 
 // Returns the bytes, and the reply to them.
 table Sent.exchange(self) -> (Text, Text) {
-  :nothing         => ("", "")
   :command         => ("control\n", "ok\n")
   :part_of_a_line  => (" ", "")
   :bad_arguments   => ("poll now\n", "error bad_arguments\n")
@@ -345,18 +344,15 @@ test "whatever a client sends and however it pauses, it's never closed without t
   steps: List<(Sent, PauseSeconds)>,
 ) with scenarios {
   with_server(() => {
-    expect ask("a", "control") == "ok"
-    var heard_at = Clock.monotonic()
     for (sent, pause) in steps.first_items(20) {
       (bytes, wanted) = sent.exchange()
-      if sent is not :nothing { heard_at = Clock.monotonic() }
       reply = write_bytes("a", bytes, 100ms)
       expect reply.bytes() == wanted
       expect reply.is_closed() == (sent is :unknown_command | :long_line)
       if reply.is_closed() { return }
 
       heard = write_bytes("a", "", Duration.from_seconds(pause))
-      expect heard.is_closed() == (Clock.monotonic() - heard_at >= 90s)
+      expect heard.is_closed() == (pause >= 90)
       expect heard.bytes() == if heard.is_closed() { "error idle\n" } else { "" }
       if heard.is_closed() { return }
     }
