@@ -480,3 +480,75 @@ test "an offset is refused if it would bring a flip or the horizon into a runnin
   send(owner, "abort")
   expect ask(owner, line) == "ok"
 }
+
+test "a shutter turns back from where it is" {
+  for line in ["control", "open"] { send(owner, line) }
+  skip_to(5s)
+  expect ask(owner, "close") == "ok shutter_left=5.0"
+  skip_to(7s)
+  expect ask(owner, "open") == "ok shutter_left=17.0"
+  skip_to(24s)
+  expect_polled("shutter=open closed_by=none")
+}
+
+test "the first reason for closing the shutter stands" {
+  for line in ["control", "open"] { send(owner, line) }
+  skip_to(30s)
+  send(owner, "rain on")
+  skip_to(35s)
+  expect ask(owner, "rain off") == "ok"
+  expect ask(owner, "close") == "ok shutter_left=15.0"
+  expect ask(owner, "release") == "ok"
+  skip_to(50s)
+  expect_polled("control=free shutter=closed closed_by=rain rain=off")
+}
+
+test "a mount that jams in its parking place is still parked, but refuses to park" {
+  send(owner, "control")
+  expect ask(owner, "jam mount") == "ok"
+  expect ask(owner, "park") == "error mount_jammed"
+  expect_polled("mount=parked mount_jam=on")
+  skip_to(1s)
+  expect ask(owner, "unjam mount") == "ok"
+  expect ask(owner, "park") == "ok side=east slew_left=0.0 flip_in=none sets_in=none"
+}
+
+test "an exposure is the first reason to refuse a goto, until it's aborted" {
+  start_observing()
+  skip_to(100s)
+  expect_exposure_to_start(10)
+  expect ask(owner, "goto 18 0") == "error exposing"
+  expect ask(owner, "abort") == "ok"
+  skip_to(110s)
+  expect ask(owner, "goto 18 0") == "error below_horizon"
+  expect_polled("exposure=aborted exposure_left=0.0 exposure_blocked=0.000")
+}
+
+test "the mount flips with nobody in control" {
+  start_observing("6.5 32")
+  skip_to(100s)
+  send(owner, "release")
+  skip_to(3020s)
+  expect_polled("mount=slewing side=east")
+  skip_to(3100s)
+  expect_polled("control=free mount=tracking ra=6.500000 dec=32.00000 side=east dome_left=0.0")
+  expect_polled("shutter=closed closed_by=release blocked=1.000")
+}
+
+test "parking from the west ends on the east" {
+  start_observing("8 -10.5")
+  skip_to(100s)
+  send(owner, "park")
+  skip_to(120s)
+  expect_polled("mount=slewing side=west dec_axis=-40.50000 slew_left=13.5")
+  skip_to(140s)
+  expect_polled("mount=parked side=east hour_axis=0.00000 dec_axis=0.00000")
+}
+
+test "an exposure is refused for the dome before it's refused for the horizon" {
+  start_observing()
+  skip_to(30s)
+  expect ask(owner, "expose 86400") == "error dome_turning"
+  skip_to(100s)
+  expect ask(owner, "expose 86400") == "error star_sets sets_in=19369.9"
+}

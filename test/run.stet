@@ -107,18 +107,32 @@ fn poll_through_a_pause(server: exec.Child, port: net.Port) {
   }
 }
 
-fn start_server(port: net.Port, silence: Duration) -> exec.Child {
+fn expect_no_start(port: net.Port, options: [Text], exit_code: Int, cause: Str) {
+  run = exec.run(server_command(port, options), timeout: 10s)
+  errors = run.error.utf8_lossy()
+  if run.code() != exit_code or not errors.contains(cause) or not run.unchecked_output.is_empty() {
+    panic("it should have exited with {exit_code} for {cause}: {errors}")
+  }
+}
+
+fn start_with_bad_options(port: net.Port) {
+  for (name, value) in [("--speed", "1001"), ("--latitude", "90.1"), ("--silence", "500ms")] {
+    expect_no_start(port, [name, value], exit_code: 2, cause: name)
+  }
+}
+
+fn start_a_second_server(port: net.Port) {
+  expect_no_start(port, [], exit_code: 1, cause: "already in use")
+}
+
+fn server_command(port: net.Port, options: [Text]) -> exec.Command {
   program = Env.get("PROGRAM") else panic("PROGRAM isn't set")
-  command = exec.any_program(program, [
-    "--listen",
-    "127.0.0.1:{port}",
-    "--start",
-    "2027-01-08T06:16:00Z",
-    "--speed",
-    "1000",
-    "--silence",
-    "{silence}",
-  ])
+  usual: List<Text> = ["--listen", "127.0.0.1:{port}", "--start", "2027-01-08T06:16:00Z"]
+  exec.any_program(program, usual + options)
+}
+
+fn start_server(port: net.Port, silence: Duration) -> exec.Child {
+  command = server_command(port, ["--speed", "1000", "--silence", "{silence}"])
   :started(server) = exec.start(command, exec.Start { output: :pipe, error: :inherit })
     else panic("the server didn't start")
   if Exec.stream(server, :output)?.next() is none { panic("the server didn't start") }
@@ -127,7 +141,9 @@ fn start_server(port: net.Port, silence: Duration) -> exec.Child {
 
 fn main() {
   port = settings.port("PORT") else panic("PORT isn't set")
+  start_with_bad_options(port)
   server = start_server(port, 30s)
+  start_a_second_server(port)
   observe_through_a_flip(port)  // Its client hangs up at the end.
   ask_until(net.connect("127.0.0.1", port), "poll", "closed shutter_left=0.0 closed_by=disconnect")
   expose_behind_a_jammed_dome(port)
