@@ -87,7 +87,7 @@ pub type Observatory {
   claim if @dome_jam is :on { not @had_dome_caught_up }
 
   // The shutter never reopens by itself. `obey` says which command opens it.
-  claim every method except [obey] {
+  claim every method except [obey, open_shutter] {
     if not old @shutter.is_told_to_open() {
       not @shutter.is_told_to_open() and @shutter.travel <= old @shutter.travel
     }

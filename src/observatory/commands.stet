@@ -104,54 +104,16 @@ pub fn Observatory.obey(edit self, client: ClientId, command: Command) fails Ref
     :release => @lose_control(:release)
     :goto(star) => @go_to(star)
     :offset(offset) => @apply_offset(offset)
-    :park => {
-      if @exposure.is_running() { fail Refusal.exposing }
-      if @mount_jam is :on { fail Refusal.mount_jammed }
-      @mount.park()
-    }
-    :stop => {
-      @abort_exposure()
-      @mount.stop()
-    }
-    :expose(length) => {
-      if @exposure_refusal(length) is some(refusal) { fail refusal }
-      @exposure = :running(length)
-      @loss = Loss {}
-    }
+    :park => @park()
+    :stop => @stop()
+    :expose(length) => @expose(length)
     :abort => @abort_exposure()
-    :open => {
-      if @is_raining { fail Refusal.raining }
-      @shutter.open()
-    }
+    :open => @open_shutter()
     :close => @close_shutter(:command)
-    :rain(is_raining) => {
-      if is_raining { @close_shutter(:rain) }
-      @is_raining = is_raining
-    }
+    :rain(is_raining) => @set_rain(is_raining)
     :jam(part, delay) => @set_jam(part, @jam_of(part).after_order(delay))
     :unjam(part) => @set_jam(part, :off)
   }
-}
-
-pub fn Observatory.disconnect(edit self, client: ClientId) {
-  // A watcher's leaving changes nothing.
-  claim if not old @is_controlled_by(client) { self == old self }
-
-  // The controller's leaving frees control, and so closes the shutter, but the mount carries on.
-  claim if old @is_controlled_by(client) { @controller is none }
-  claim @mount == old @mount and @dome == old @dome and @is_raining == old @is_raining
-  claim @shutter.travel == old @shutter.travel
-  claim @dome_jam == old @dome_jam and @mount_jam == old @mount_jam and @loss == old @loss
-  claim @has_dome_caught_up() == old @has_dome_caught_up()
-
-  // The next client learns what happened, and never takes a cut exposure for a whole one.
-  claim if old @is_controlled_by(client) {
-    @shutter.closed_by == (old @shutter.closed_by else CloseReason.disconnect)
-      and @exposure
-        == if old @exposure is :running(_) { :interrupted(:disconnect) } else { old @exposure }
-  }
-
-  if @is_controlled_by(client) { @lose_control(:disconnect) }
 }
 
 fn Observatory.take_control(edit self, client: ClientId) fails Refusal {
@@ -160,12 +122,17 @@ fn Observatory.take_control(edit self, client: ClientId) fails Refusal {
 }
 
 fn Observatory.go_to(edit self, star: Star) fails Refusal {
-  if @exposure.is_running() { fail Refusal.exposing }
-  if @mount_jam is :on { fail Refusal.mount_jammed }
+  if @slew_refusal() is some(refusal) { fail refusal }
   (pointing, ticks_to_set) = @locate(star)
   @mount.follow(pointing, ticks_to_set)
   @goto_star = star
   @had_dome_caught_up = false
+}
+
+fn Observatory.slew_refusal(self) -> Refusal? {
+  if @exposure.is_running() { return :exposing }
+  if @mount_jam is :on { return :mount_jammed }
+  none
 }
 
 fn Observatory.apply_offset(edit self, offset: Offset) fails Refusal {
@@ -196,6 +163,22 @@ fn Observatory.locate(self, star: Star) -> (Pointing, Size?) fails Refusal {
   }
 }
 
+fn Observatory.park(edit self) fails Refusal {
+  if @slew_refusal() is some(refusal) { fail refusal }
+  @mount.park()
+}
+
+fn Observatory.stop(edit self) {
+  @abort_exposure()
+  @mount.stop()
+}
+
+fn Observatory.expose(edit self, length: exposure.Length) fails Refusal {
+  if @exposure_refusal(length) is some(refusal) { fail refusal }
+  @exposure = :running(length)
+  @loss = Loss {}
+}
+
 fn Observatory.exposure_refusal(self, length: exposure.Length) -> Refusal? {
   if @exposure.is_running() { return :exposing }
   if not @mount.is_tracking() { return :not_tracking }
@@ -216,9 +199,42 @@ fn Observatory.abort_exposure(edit self) {
   if @exposure.is_running() { @exposure = :aborted }
 }
 
+fn Observatory.open_shutter(edit self) fails Refusal {
+  proved require @controller is not none
+
+  if @is_raining { fail Refusal.raining }
+  @shutter.open()
+}
+
+fn Observatory.set_rain(edit self, is_raining: Bool) {
+  if is_raining { @close_shutter(:rain) }
+  @is_raining = is_raining
+}
+
 fn Observatory.jam_of(self, part: Part) -> Jam {
   match part {
     :dome => @dome_jam
     :mount => @mount_jam
   }
+}
+
+pub fn Observatory.disconnect(edit self, client: ClientId) {
+  // A watcher's leaving changes nothing.
+  claim if not old @is_controlled_by(client) { self == old self }
+
+  // The controller's leaving frees control, and so closes the shutter, but the mount carries on.
+  claim if old @is_controlled_by(client) { @controller is none }
+  claim @mount == old @mount and @dome == old @dome and @is_raining == old @is_raining
+  claim @shutter.travel == old @shutter.travel
+  claim @dome_jam == old @dome_jam and @mount_jam == old @mount_jam and @loss == old @loss
+  claim @has_dome_caught_up() == old @has_dome_caught_up()
+
+  // The next client learns what happened, and never takes a cut exposure for a whole one.
+  claim if old @is_controlled_by(client) {
+    @shutter.closed_by == (old @shutter.closed_by else CloseReason.disconnect)
+      and @exposure
+        == if old @exposure is :running(_) { :interrupted(:disconnect) } else { old @exposure }
+  }
+
+  if @is_controlled_by(client) { @lose_control(:disconnect) }
 }
