@@ -10,8 +10,13 @@ pub const radius = 2.5
 pub const slit_width = 1.0
 const slit_overrun = 0.5
 
+// How far beyond the top, toward the slit's end, the line of sight has to be for the dome to have
+// its back to it. No light is blocked there yet, and a slit that's left to turn is never more than
+// a few cm behind.
+const back_margin = 0.1
+
 // The dome turns at 4 degrees a second.
-const turn_per_tick = 4 * degree / 10
+const slit_turn_per_tick = 4 * degree / 10
 
 pub type Dome { pub readonly azimuth: Bearing }
 
@@ -20,18 +25,18 @@ pub fn Dome.facing(azimuth: Bearing) -> Dome { Dome { azimuth } }
 // Turns for one tick, the short way around.
 pub fn Dome.turn_toward(edit self, wanted: Bearing) {
   claim angle.signed(wanted - @azimuth).abs()
-    == max(angle.signed(wanted - old @azimuth).abs() - turn_per_tick, 0)
+    == max(angle.signed(wanted - old @azimuth).abs() - slit_turn_per_tick, 0)
 
-  step = angle.signed(wanted - @azimuth).clamp(-turn_per_tick, turn_per_tick)
+  step = angle.signed(wanted - @azimuth).clamp(-slit_turn_per_tick, slit_turn_per_tick)
   @azimuth = angle.bearing(@azimuth + step)
 }
 
 // Returns where the line of sight meets the dome's sphere.
 pub fn crossing(sight: Beam) -> Vector { exit_point(sight.origin, sight.direction) }
 
-// Whether the line of sight meets the dome over 10 cm beyond the top, toward the slit's end. No
-// light is blocked there yet, and a slit that's left to turn is never more than a few cm behind.
-pub fn Dome.has_back_to(self, sight: Beam) -> Bool { crossing(sight).dot(@forward()) < -0.1 }
+pub fn Dome.has_back_to(self, sight: Beam) -> Bool {
+  crossing(sight).dot(@forward()) < -back_margin
+}
 
 fn Dome.forward(self) -> Vector {
   azimuth = angle.to_radians(@azimuth)

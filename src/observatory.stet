@@ -4,7 +4,7 @@
 // This file has its state, and what always holds of it. The parts in observatory/ say what time
 // does, what commands do and where the slit has to be. Each has a spec beside it, for its claims.
 import ./angle { Bearing }
-import ./beam
+import ./beam { Beam }
 import ./command { Command, Offset, Star }
 import ./dome { Dome }
 import ./exposure { Exposure, Loss }
@@ -145,6 +145,9 @@ pub fn Observatory.position(self) -> Star {
   right_ascension = angle.bearing(@sidereal_time - pointing.hour_angle)
   Star { right_ascension, declination: pointing.declination }
 }
+
+// Returns the line of sight that the tube has now, even partway through a slew.
+pub fn Observatory.sight(self) -> Beam { beam.of_pose(@mount.pier, @mount.pose) }
 
 // Time and commands both make the changes below.
 

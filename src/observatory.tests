@@ -23,8 +23,6 @@ fn Observatory.settle_on(edit self, star: Star) {
   @run(1300)
 }
 
-fn Observatory.sight(self) -> beam.Beam { beam.of_pose(@mount.pier, @mount.pose) }
-
 fn Observatory.blocked(self) -> F64 { @dome.blocked_share(@sight(), @shutter.opening()) }
 
 fn Observatory.is_on(self, star: Star) -> Bool {
@@ -108,6 +106,14 @@ test "at any site, a star sets on the tick that takes the tube below the horizon
       }
     }
   }
+}
+
+test "partway through a slew, the line of sight is where the tube has got to" {
+  var observatory = opened_at(32 * degree)
+  observatory.obey(owner, :goto(observatory.star_at(40 * degree, 0)))
+  observatory.run(100)
+  reached = pier.Pose { hour_axis: -30 * degree, dec_axis: 30 * degree }
+  expect observatory.sight() == beam.of_pose(pier.Pier { latitude: 32 * degree }, reached)
 }
 
 test "the dome is in place when it was predicted to be" {

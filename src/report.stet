@@ -66,7 +66,7 @@ fn activity(mount: Mount) -> Str {
 fn position(observatory: Observatory) -> Text {
   mount = observatory.mount
   star = observatory.position()
-  direction = beam.of_pose(mount.pier, mount.pose).direction
+  direction = observatory.sight().direction
   [
     "ra={hours(star.right_ascension)}",
     "dec={degrees(star.declination)}",
@@ -89,7 +89,7 @@ fn forecast(mount: Mount) -> Text {
 }
 
 fn building(observatory: Observatory) -> Text {
-  sight = beam.of_pose(observatory.mount.pier, observatory.mount.pose)
+  sight = observatory.sight()
   crossing = dome.crossing(sight)
   shutter = observatory.shutter
   [

@@ -21,7 +21,7 @@ fn Observatory.has_dome_caught_up(self) -> Bool {
 // With the slit facing away, an offset can change which way round is shorter. One on every tick
 // could keep the dome rocking there, until tracking took the tube behind the slit's end.
 fn Observatory.is_dome_held_back(self) -> Bool {
-  @has_dome_caught_up() and @dome.has_back_to(beam.of_pose(@mount.pier, @mount.pose))
+  @has_dome_caught_up() and @dome.has_back_to(@sight())
 }
 
 // Half a turn of the dome takes 45 seconds, so this leaves room for its goal to jump many times.

@@ -84,7 +84,7 @@ fn Observatory.tick(edit self) {
       == if slit_error(moved, @dome) == 0 {
         0
       } else {
-        @dome.blocked_rays(beam.of_pose(@mount.pier, @mount.pose), @shutter.opening())
+        @dome.blocked_rays(sight_from(@mount, @mount.pose), @shutter.opening())
       }
   }
 
@@ -110,10 +110,7 @@ fn Observatory.count_loss(edit self) {
   // Tracing rays costs far more than the rest of a tick. An exposure has an open shutter and a star
   // that's up, so a slit that's in place blocks none of them.
   if @is_dome_in_place() { return }
-  @loss.blocked_rays += @dome.blocked_rays(
-    beam.of_pose(@mount.pier, @mount.pose),
-    @shutter.opening(),
-  )
+  @loss.blocked_rays += @dome.blocked_rays(@sight(), @shutter.opening())
 }
 
 fn Observatory.count_silence(edit self) {
