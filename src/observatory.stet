@@ -3,6 +3,7 @@
 //
 // This file has its state, and what always holds of it. The parts in observatory/ say what time
 // does, what commands do and where the slit has to be. Each has a spec beside it, for its claims.
+import vectors { vec3 }
 import ./angle { Bearing }
 import ./beam { Beam }
 import ./command { Command, Offset, Star }
@@ -49,7 +50,7 @@ pub type Observatory {
   pub readonly mount: Mount,
   goto_star: Star? = none,  // from the latest accepted `goto`, without any offset
   pub readonly dome: Dome,
-  had_dome_caught_up: Bool = false,  // before the latest tick or offset, with no goto or jam since
+  is_catch_up_remembered: Bool = false,  // Only observatory/slit.stet sets this, and it says why.
   pub readonly shutter: Shutter = Shutter(),
   pub readonly exposure: Exposure = :not_started,
   pub readonly loss: Loss = Loss {},  // of the latest exposure
@@ -84,7 +85,7 @@ pub type Observatory {
   }
 
   // A dome that's freed has to catch up again.
-  claim if @dome_jam is :on { not @had_dome_caught_up }
+  claim if @dome_jam is :on { not @is_catch_up_remembered }
 
   // The shutter never reopens by itself. `obey` says which command opens it.
   claim every method except [obey, open_shutter] {
@@ -164,7 +165,7 @@ fn Observatory.close_shutter(edit self, reason: CloseReason) {
 fn Observatory.set_jam(edit self, part: Part, jam: Jam) {
   match part {
     :dome => {
-      if jam is :on { @had_dome_caught_up = false }
+      if jam is :on { @forget_catch_up() }
       @dome_jam = jam
     }
     :mount => {

@@ -1,4 +1,3 @@
-import vectors { vec3 }
 import ./angle { Latitude, degree }
 
 const owner: ClientId = ClientId(1)

@@ -81,13 +81,10 @@ pub fn Observatory.obey(edit self, client: ClientId, command: Command) fails Ref
       and @exposure == if succeeds { :running(length) } else { old @exposure }
   }
 
-  // A dome that has caught up stays so through offsets, and any other command that leaves the mount
-  // tracking and the dome free. But after any accepted `goto`, its slit has to be in place again.
+  // After any accepted `goto`, the dome has to catch up again.
   spec is_sent_anew = succeeds and command is :goto(_)
   claim @has_dome_caught_up()
-    == (@mount.is_tracking()
-      and @dome_jam is not :on
-      and (slit_error(@mount, @dome) == 0 or (old @has_dome_caught_up() and not is_sent_anew)))
+    == @counts_as_caught_up(old @has_dome_caught_up() and not is_sent_anew)
 
   // The weather is what the latest `rain` said.
   claim @is_raining == if command is :rain(is_raining) { is_raining } else { old @is_raining }
@@ -126,7 +123,7 @@ fn Observatory.go_to(edit self, star: Star) fails Refusal {
   (pointing, ticks_to_set) = @locate(star)
   @mount.follow(pointing, ticks_to_set)
   @goto_star = star
-  @had_dome_caught_up = false
+  @forget_catch_up()
 }
 
 fn Observatory.slew_refusal(self) -> Refusal? {
@@ -148,7 +145,7 @@ fn Observatory.apply_offset(edit self, offset: Offset) fails Refusal {
   }
 
   if @is_dome_held_back() { fail Refusal.dome_turning }
-  @had_dome_caught_up = @has_dome_caught_up()
+  @remember_catch_up()
   @mount = shifted
 }
 

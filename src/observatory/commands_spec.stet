@@ -17,11 +17,7 @@ spec fn Observatory.can_carry_out(self, command: Command) -> Bool {
 }
 
 spec fn Observatory.is_ready(self) -> Bool {
-  not @exposure.is_running()
-    and @mount.is_tracking()
-    and @shutter.is_open()
-    and @dome_jam is not :on
-    and @has_dome_caught_up()
+  not @exposure.is_running() and @shutter.is_open() and @has_dome_caught_up()
 }
 
 spec fn Observatory.gives_cause_for(
@@ -67,7 +63,7 @@ spec fn Observatory.objection_to(self, offset: Offset) -> Refusal? {
   }
 
   if up_for < left { return :star_sets }
-  if @is_dome_held_back() { :dome_turning } else { none }
+  if @has_dome_caught_up() and @meters_beyond_top() > 0.1 { :dome_turning } else { none }
 }
 
 spec fn mount_obeyed(command: Command, was: Mount, now: Mount) -> Bool {

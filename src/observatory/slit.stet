@@ -12,11 +12,25 @@ fn Observatory.is_dome_in_place(self) -> Bool {
   @dome.azimuth == slit_azimuth_for(@mount)
 }
 
-// Whether the dome is ready for an exposure. Offsets and tracking can leave the slit behind, but
-// never far enough to block any light, so they don't undo this.
+// Whether the dome is ready for an exposure. It catches up when it's free to turn and its slit is
+// in place for a tracking mount. Tracking and offsets can then leave the slit behind, but never far
+// enough to block any light, so it stays caught up until a `goto`, a flip or a jam of the dome.
+//
+// Once the tube has moved, nothing shows that the slit was ever in place. So a tick or an offset
+// remembers the answer before it moves the tube, and a `goto` or a jam forgets it. A flip needs no
+// such step, since the mount isn't tracking, and the next tick remembers that answer instead.
 fn Observatory.has_dome_caught_up(self) -> Bool {
-  @mount.is_tracking() and @dome_jam is not :on and (@had_dome_caught_up or @is_dome_in_place())
+  @mount.is_tracking() and @dome_jam is not :on and (@is_catch_up_remembered or @is_dome_in_place())
 }
+
+fn Observatory.remember_catch_up(edit self) {
+  // This repeats the code to help the prover, which otherwise follows each of its paths in `tick`.
+  claim self == Observatory { ..old self, is_catch_up_remembered: old @has_dome_caught_up() }
+
+  @is_catch_up_remembered = @has_dome_caught_up()
+}
+
+fn Observatory.forget_catch_up(edit self) { @is_catch_up_remembered = false }
 
 // With the slit facing away, an offset can change which way round is shorter. One on every tick
 // could keep the dome rocking there, until tracking took the tube behind the slit's end.

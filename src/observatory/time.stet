@@ -56,12 +56,7 @@ fn Observatory.tick(edit self) {
     slit_error(moved, @dome) == max(slit_error(moved, old @dome) - 4 * angle.degree / 10, 0)
   }
 
-  // A working dome has caught up once its slit is in place for a tracking mount. However far it
-  // then falls behind, that lasts until the mount stops tracking, as in a flip, or the dome jams.
-  claim @has_dome_caught_up()
-    == (@mount.is_tracking()
-      and @dome_jam is not :on
-      and (slit_error(@mount, @dome) == 0 or old @has_dome_caught_up()))
+  claim @has_dome_caught_up() == @counts_as_caught_up(old @has_dome_caught_up())
 
   // A closing shutter gets nearer to shut with every tick.
   claim if not old @shutter.is_told_to_open() { @shutter.travel == max(old @shutter.travel - 1, 0) }
@@ -88,7 +83,7 @@ fn Observatory.tick(edit self) {
       }
   }
 
-  @had_dome_caught_up = @has_dome_caught_up()
+  @remember_catch_up()
   @elapsed_ticks += 1
   @sidereal_time = angle.bearing(@sidereal_time + sky.turn_per_tick)
   was_exposing = @exposure.is_running()
@@ -102,6 +97,11 @@ fn Observatory.tick(edit self) {
   // These come last, so that a part works for the whole of its time before it jams.
   @set_jam(:dome, @dome_jam.after_tick())
   @set_jam(:mount, @mount_jam.after_tick())
+
+  prove @has_counted_silence(old self, 1)
+  prove @has_moved_shutter(old self, 1)
+  prove @has_timed_exposure(old self, 1)
+  prove @has_driven_mount(old self, 1)
 }
 
 fn Observatory.count_loss(edit self) {
