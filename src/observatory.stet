@@ -87,7 +87,7 @@ pub type Observatory {
   // A dome that's freed has to catch up again.
   claim if @dome_jam is :on { not @is_catch_up_remembered }
 
-  // The shutter never reopens by itself. `obey` says which command opens it.
+  // The shutter never reopens by itself. The claims on `obey` say which command opens it.
   claim every method except [obey, open_shutter] {
     if not old @shutter.is_told_to_open() {
       not @shutter.is_told_to_open() and @shutter.travel <= old @shutter.travel

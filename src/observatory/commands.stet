@@ -4,90 +4,15 @@ part of observatory
 // Carries out a command. Even one that's refused shows that its client is alive, so the caller has
 // to keep the change that a failure leaves.
 pub fn Observatory.obey(edit self, client: ClientId, command: Command) fails Refusal {
-  // A watcher can make it rain, jam or free a part, and take control while it's free. Nothing else
-  // that it sends has any effect.
-  claim if not old @is_controlled_by(client) {
-    match command {
-      :poll => succeeds and self == old self
-      :rain(true) | :jam(_, _) | :unjam(_) => succeeds and @controller == old @controller
-      :rain(false) => succeeds and self == Observatory { ..old self, is_raining: false }
-      :control if old @controller is none => {
-        succeeds and self == Observatory { ..old self, controller: Controller { client } }
-      }
-      :control => fails :control_taken and self == old self
-      else => fails :not_in_control and self == old self
-    }
-  }
-
-  // Only time moves the dome, and the tube too, but for an offset. Only the controller says where.
-  claim @dome == old @dome
-  claim @mount.pose == old @mount.pose or (succeeds and command is :offset(_))
-  claim @mount.pier.is_clear_between(old @mount.pose, @mount.pose)
-  claim if not old @is_controlled_by(client) and command is not :jam(:mount, none) {
-    @mount == old @mount
-  }
-
-  // Nobody else can take control away, or break the controller's silence for it.
-  claim if old @controller is some(was) and was.client != client { @controller == was }
-
-  // Every command from the controller breaks its silence, and only `release` gives up control.
-  claim if old @is_controlled_by(client) {
-    if command is :release {
-      @controller is none
-    } else {
-      @controller == Controller { client, silent_ticks: 0 }
-    }
-  }
-
-  // The controller is refused only for cause, and a refusal changes nothing but its silence.
-  claim if old @is_controlled_by(client) { succeeds == (old self).can_carry_out(command) }
-  claim if fails { self == Observatory { ..old self, controller: @controller } }
-
-  // The reason that a refusal gives is true.
+  // A command is refused only for cause, and the reason that's given is true.
+  claim succeeds == (old self).accepts(client, command)
   claim if fails refusal { (old self).gives_cause_for(refusal, client, command) }
 
-  // A command that's accepted does its job, and leaves the other parts alone.
-  claim if succeeds {
-    mount_obeyed(command, old @mount, @mount)
-      and shutter_obeyed(command, old @shutter, @shutter)
-      and camera_obeyed(command, old @exposure, @exposure)
-      and jam_obeyed(command, :dome, old @dome_jam, @dome_jam)
-      and jam_obeyed(command, :mount, old @mount_jam, @mount_jam)
-      and @loss
-        == if command is :expose(_) { Loss { ticks: 0, blocked_rays: 0 } } else { old @loss }
-  }
-
-  // The mount makes for the very coordinates that `goto` gave, and is told when they'll set.
-  claim if succeeds and command is :goto(star) { @has_aimed_at(star) }
-
-  // An offset is added to those coordinates, whatever offsets came before, and the tube is there.
-  claim @goto_star == if succeeds and command is :goto(star) { some(star) } else { old @goto_star }
-  claim if succeeds and command is :offset(offset) {
-    @star_plus(offset) is some(star) and @has_aimed_at(star) and @position() == star
-  }
-
-  // The shutter opens when the controller asks in dry weather, and at no other time.
-  claim @shutter.travel == old @shutter.travel
-  claim if not old @shutter.is_told_to_open() {
-    @shutter.is_told_to_open()
-      == (command is :open and old @is_controlled_by(client) and not old @is_raining)
-  }
-
-  // An exposure starts exactly when everything's ready, and it would end before a flip or the
-  // horizon.
-  claim if command is :expose(length) {
-    succeeds
-        == (old @is_controlled_by(client) and old @is_ready() and old @mount.can_track_for(length))
-      and @exposure == if succeeds { :running(length) } else { old @exposure }
-  }
-
-  // After any accepted `goto`, the dome has to catch up again.
-  spec is_sent_anew = succeeds and command is :goto(_)
-  claim @has_dome_caught_up()
-    == @counts_as_caught_up(old @has_dome_caught_up() and not is_sent_anew)
-
-  // The weather is what the latest `rain` said.
-  claim @is_raining == if command is :rain(is_raining) { is_raining } else { old @is_raining }
+  // One that's accepted does its job and no more. A refusal only breaks the controller's silence.
+  claim if succeeds { @has_carried_out(old self, command) }
+  claim if fails { self == Observatory { ..old self, controller: @controller } }
+  claim @controller == (old self).controller_after(client, command)
+  claim @is_unharmed_by_command(old self, client, command)
 
   if @is_controlled_by(client) {
     @controller = Controller { client }

@@ -2,6 +2,18 @@
 // checks.
 part of observatory
 
+// --- Which commands are refused, and why ---
+
+// A watcher can make it rain, jam or free a part, and take control while it's free.
+spec fn Observatory.accepts(self, client: ClientId, command: Command) -> Bool {
+  if @is_controlled_by(client) { return @can_carry_out(command) }
+  match command {
+    :poll | :rain(_) | :jam(_, _) | :unjam(_) => true
+    :control => @controller is none
+    else => false
+  }
+}
+
 spec fn Observatory.can_carry_out(self, command: Command) -> Bool {
   match command {
     :goto(star) => not @exposure.is_running()
@@ -26,13 +38,15 @@ spec fn Observatory.gives_cause_for(
   client: ClientId,
   command: Command,
 ) -> Bool {
+  if not @is_controlled_by(client) {
+    return if command is :control { refusal is :control_taken } else { refusal is :not_in_control }
+  }
+
   match (command, refusal) {
-    (_, :not_in_control) => not @is_controlled_by(client)
-    (:control, :control_taken) => @controller is some(other) and other.client != client
-    (:goto(_) | :park, :mount_jammed) => @mount_jam is :on and @is_controlled_by(client)
+    (:goto(_) | :park, :mount_jammed) => @mount_jam is :on
     (:goto(star), :below_horizon) =>
       @visibility_of(star) is :below_horizon and @mount_jam is not :on
-    (:offset(offset), _) => @is_controlled_by(client) and @objection_to(offset) == refusal
+    (:offset(offset), _) => @objection_to(offset) == refusal
     (:open, :raining) => @is_raining
     (:goto(_) | :park | :expose(_), :exposing) => @exposure is :running(_)
     (:expose(_), :not_tracking) => not @mount.is_tracking()
@@ -66,7 +80,55 @@ spec fn Observatory.objection_to(self, offset: Offset) -> Refusal? {
   if @has_dome_caught_up() and @meters_beyond_top() > 0.1 { :dome_turning } else { none }
 }
 
+// --- What a command does ---
+
+// Every command from the controller breaks its silence, and only `release` gives up control. Nobody
+// else can take control away, or break the controller's silence for it.
+spec fn Observatory.controller_after(self, client: ClientId, command: Command) -> Controller? {
+  heard = Controller { client, silent_ticks: 0 }
+  if @is_controlled_by(client) {
+    return if command is :release { none } else { heard }
+  }
+
+  if @controller is none and command is :control { heard } else { @controller }
+}
+
+// Whether this is what an accepted command makes of `was`.
+spec fn Observatory.has_carried_out(self, was: Observatory, command: Command) -> Bool {
+  if command is :poll | :control {
+    return self == Observatory { ..was, controller: @controller }
+  }
+
+  if command is :rain(false) {
+    return self == Observatory { ..was, controller: @controller, is_raining: false }
+  }
+
+  // After any `goto`, the dome has to catch up again.
+  stays_caught_up = was.has_dome_caught_up() and command is not :goto(_)
+  mount_obeyed(command, was.mount, @mount)
+    and @has_kept_aim(was, command)
+    and @dome == was.dome
+    and @has_dome_caught_up() == @counts_as_caught_up(stays_caught_up)
+    and shutter_obeyed(command, was.shutter, @shutter)
+    and camera_obeyed(command, was.exposure, @exposure)
+    and @loss == (if command is :expose(_) { Loss { ticks: 0, blocked_rays: 0 } } else { was.loss })
+    and jam_obeyed(command, :dome, was.dome_jam, @dome_jam)
+    and jam_obeyed(command, :mount, was.mount_jam, @mount_jam)
+    and @is_raining == (was.is_raining or command is :rain(true))
+}
+
+// The mount makes for the very coordinates that `goto` gave, and is told when they'll set. An
+// offset is added to those coordinates, whatever offsets came before, and the tube is there.
+spec fn Observatory.has_kept_aim(self, was: Observatory, command: Command) -> Bool {
+  if command is :goto(star) { return @goto_star == star and @has_aimed_at(star) }
+  if @goto_star != was.goto_star { return false }
+  :offset(offset) = command else return true
+  @star_plus(offset) is some(star) and @has_aimed_at(star) and @position() == star
+}
+
+// Only time moves the tube, but for an offset.
 spec fn mount_obeyed(command: Command, was: Mount, now: Mount) -> Bool {
+  if command is not :offset(_) and now.pose != was.pose { return false }
   match command {
     :goto(_) => now.task is :follow(_)
     :offset(_) => now.is_tracking() and now.side == was.side
@@ -76,7 +138,9 @@ spec fn mount_obeyed(command: Command, was: Mount, now: Mount) -> Bool {
   }
 }
 
+// Only time moves the shutter, and it keeps its first reason for closing.
 spec fn shutter_obeyed(command: Command, was: Shutter, now: Shutter) -> Bool {
+  if now.travel != was.travel { return false }
   if command is :open { return now.closed_by is none }
   now.closed_by == (was.closed_by else reason_to_close(command))
 }
@@ -107,6 +171,26 @@ spec fn reason_to_close(command: Command) -> CloseReason? {
     else => none
   }
 }
+
+// These are the harms that must never happen. They're stated apart from the rules above on purpose,
+// so that a mistake in a rule can't excuse one. Don't change them to follow a rule.
+spec fn Observatory.is_unharmed_by_command(
+  self,
+  was: Observatory,
+  client: ClientId,
+  command: Command,
+) -> Bool {
+  is_controller = was.is_controlled_by(client)
+  has_entered_zone = not @mount.pier.is_clear_between(was.mount.pose, @mount.pose)
+  has_watcher_steered =
+    not is_controller and command is not :jam(:mount, none) and @mount != was.mount
+  has_opened_wrongly = @shutter.is_told_to_open()
+    and not was.shutter.is_told_to_open()
+    and not (command is :open and is_controller and not was.is_raining)
+  not (has_entered_zone or has_watcher_steered or has_opened_wrongly)
+}
+
+// --- Stars ---
 
 // The coordinates that `goto` gave plus an offset, unless that's past a pole.
 spec fn Observatory.star_plus(self, offset: Offset) -> Star? {
