@@ -3,9 +3,7 @@
 import tasks
 import time
 import server/scenarios { checkpoint, close, move_clock, send_sigterm, wait, write_bytes }
-
-// At this time the sidereal time at the default site is 5.9986 hours.
-const night = "2027-01-08T06:16:00Z"
+import ./helpers { field, night, number }
 
 fn with_server(flags: [Str] = [], scenario: fn()) {
   settings: List<Str> = ["--listen", "127.0.0.1:8090", "--start", night]
@@ -17,24 +15,14 @@ fn ask(connection: Str, line: Str) -> Text {
   write_bytes(connection, "{line}\n", 1s).bytes().utf8_lossy().trim()
 }
 
-fn field(reply: Str, name: Str) -> Text {
-  word = reply.words().first_where(word => word.starts_with("{name}="))
-    else panic("no {name} in {reply}")
-  word.trim_prefix("{name}=")
-}
-
-fn number(reply: Str, name: Str) -> F64 {
-  field(reply, name).to_float() else panic("{name} isn't a number in {reply}")
-}
-
-fn polled(name: Str) -> Text { field(ask("watcher", "poll"), name) }
+fn poll() -> Text { ask("watcher", "poll") }
 
 // Has the client "a" take control and open the shutter.
 fn open_up() {
   expect ask("a", "control") == "ok"
   expect ask("a", "open") == "ok shutter_left=20.0"
   wait(20s)
-  expect polled("shutter") == "open"
+  expect field(poll(), "shutter") == "open"
 }
 
 fn start_exposing() {
@@ -89,7 +77,7 @@ test "a poll of the parked telescope gives every field" with scenarios {
 
 test "the controller slews to a star, and anyone can watch" with scenarios {
   with_server(["--silence", "5m"], () => {
-    expect ask("watcher", "poll").contains("dec=90.00000 alt=32.00000 az=0.00000")
+    expect poll().contains("dec=90.00000 alt=32.00000 az=0.00000")
     expect ask("a", "control") == "ok"
     expect ask("a", "goto 18 0") == "error below_horizon"
     expect ask("a", "goto 25 0") == "error bad_arguments"
@@ -99,17 +87,17 @@ test "the controller slews to a star, and anyone can watch" with scenarios {
     expect field(plan, "side") == "west"
     expect field(plan, "slew_left") == "33.5"
     expect number(plan, "flip_in").is_near(3.0014 * 3590.17, 2.0)
-    expect field(ask("watcher", "poll"), "mount") == "slewing"
+    expect field(poll(), "mount") == "slewing"
 
     wait(34s)
-    expect ask("watcher", "poll").contains("mount=tracking ra=8.000000 dec=-10.50000")
-    expect polled("dec_axis") == "-100.50000"
-    expect number(ask("watcher", "poll"), "hour_axis").is_near(60.12, 0.01)
+    expect poll().contains("mount=tracking ra=8.000000 dec=-10.50000")
+    expect field(poll(), "dec_axis") == "-100.50000"
+    expect number(poll(), "hour_axis").is_near(60.12, 0.01)
     expect ask("a", "stop") == "ok"
-    expect field(ask("watcher", "poll"), "mount") == "stopped"
+    expect field(poll(), "mount") == "stopped"
     expect ask("a", "park") == "ok side=west slew_left=33.5 flip_in=none sets_in=none"
     wait(34s)
-    expect field(ask("watcher", "poll"), "mount") == "parked"
+    expect field(poll(), "mount") == "parked"
   })
 }
 
@@ -118,8 +106,8 @@ test "a slew halts partway if its star sets first" with scenarios {
     expect ask("a", "control") == "ok"
     expect ask("a", "goto 0.0005 0") == "ok side=east slew_left=6.8 flip_in=none sets_in=6.7"
     wait(7s)
-    expect polled("mount") == "stopped"
-    expect polled("dec") == "69.90000"
+    expect field(poll(), "mount") == "stopped"
+    expect field(poll(), "dec") == "69.90000"
     expect ask("a", "expose 1") == "error not_tracking"
   })
 }
@@ -130,7 +118,7 @@ test "a mount that's stopped on the pole keeps its side and its coordinates" wit
     expect field(ask("a", "goto 9 90"), "side") == "west"
     wait(20s)
     expect ask("a", "stop") == "ok"
-    expect polled("side") == "west"
+    expect field(poll(), "side") == "west"
     expect number(ask("a", "poll"), "ra").is_near(9.0, 0.001)
   })
 }
@@ -215,10 +203,10 @@ test "the light comes in as the shutter opens" with scenarios {
     expect ask("a", "control") == "ok"
     _ = ask("a", "open")
     wait(4s)
-    expect polled("shutter") == "opening"
+    expect field(poll(), "shutter") == "opening"
     expect 0.2 < number(ask("a", "poll"), "blocked") < 0.5
     wait(16s)
-    expect polled("blocked") == "0.000"
+    expect field(poll(), "blocked") == "0.000"
     expect ask("a", "close") == "ok shutter_left=20.0"
   })
 }
@@ -227,7 +215,7 @@ test "rain closes the shutter, and it stays closed until it's told to open" with
   with_server(["--silence", "1h"], () => {
     open_up()
     expect ask("weather", "rain on") == "ok"
-    expect polled("shutter") == "closing"
+    expect field(poll(), "shutter") == "closing"
     expect ask("a", "open") == "error raining"
     expect ask("weather", "rain off") == "ok"
     wait(2m)
@@ -241,15 +229,15 @@ test "a silent controller loses the shutter, however much others poll" with scen
     open_up()
     expect ask("a", "poll").starts_with("ok ")
     wait(29s)
-    expect polled("shutter") == "open"
+    expect field(poll(), "shutter") == "open"
     _ = write_bytes("a", "pol", 100ms)  // Part of a line doesn't count.
     wait(1s)
-    expect polled("closed_by") == "silence"
+    expect field(poll(), "closed_by") == "silence"
 
     expect field(ask("a", "l"), "control") == "free"
     expect ask("a", "control") == "ok"
     wait(20s)
-    expect polled("shutter") == "closed"
+    expect field(poll(), "shutter") == "closed"
   })
 }
 
@@ -288,9 +276,9 @@ test "a line that's written wrongly doesn't break the silence, or close the conn
     expect ask("a", "poll").starts_with("ok ")
     wait(29s)
     expect ask("a", line) == "error bad_arguments"
-    expect polled("shutter") == "open"
+    expect field(poll(), "shutter") == "open"
     wait(1s)
-    expect polled("closed_by") == "silence"
+    expect field(poll(), "closed_by") == "silence"
 
     reply = write_bytes("a", "open\n", 1s)
     expect reply.bytes() == "error not_in_control\n" and not reply.is_closed()
@@ -405,9 +393,9 @@ test "a controller that the server hangs up on loses the shutter at once" with s
   with_server(() => {
     start_exposing()
     expect write_bytes("a", "{line}\n", 1s).is_closed()
-    expect polled("control") == "free"
-    expect polled("shutter") == "closing"
-    expect polled("exposure") == "interrupted_by_disconnect"
+    expect field(poll(), "control") == "free"
+    expect field(poll(), "shutter") == "closing"
+    expect field(poll(), "exposure") == "interrupted_by_disconnect"
   })
 }
 
@@ -416,7 +404,7 @@ test "a degree sign in Latin-1 is a bad argument, and doesn't cost the exposure"
     start_exposing()
     reply = write_bytes("a", concat(["goto 5.5 20", [0xb0], "\n"]), 1s)
     expect reply.bytes() == "error bad_arguments\n" and not reply.is_closed()
-    expect polled("exposure") == "running"
+    expect field(poll(), "exposure") == "running"
   })
 }
 
@@ -425,12 +413,12 @@ test "a controller that leaves closes the shutter at once" with scenarios {
     open_up()
     close("a")
     wait(100ms)
-    expect polled("closed_by") == "disconnect"
+    expect field(poll(), "closed_by") == "disconnect"
 
     wait(20s)
     open_up()
     expect ask("a", "release") == "ok"
-    expect polled("closed_by") == "release"
+    expect field(poll(), "closed_by") == "release"
   })
 }
 
@@ -440,7 +428,7 @@ test "rain wins a race with an order to open" with scenarios {
     requests = [("a", "open"), ("weather", "rain on")]
     _ = simulate(only: [], () => tasks.map(requests, ((client, line)) => ask(client, line)))
     wait(1s)
-    expect polled("shutter") == "closed"
+    expect field(poll(), "shutter") == "closed"
   })
 }
 
@@ -517,7 +505,7 @@ test "an exposure that's cut short says why" with scenarios {
     start_exposing()
     expect ask("a", line).starts_with("ok")
     wait(31s)
-    expect polled("exposure") == outcome
+    expect field(poll(), "exposure") == outcome
   })
 }
 
@@ -530,7 +518,7 @@ test "a jam that's written wrongly changes nothing, and leaves the connection op
     ] {
       reply = write_bytes("b", "{line}\n", 1s)
       expect reply.bytes() == "error bad_arguments\n" and not reply.is_closed()
-      expect number(ask("b", "poll"), "dome_jam") > 990.0 and polled("mount_jam") == "off"
+      expect number(ask("b", "poll"), "dome_jam") > 990.0 and field(poll(), "mount_jam") == "off"
     }
   })
 }
@@ -556,11 +544,11 @@ test "a jam wins a race with an order to move, and with a later jam" with scenar
     expect ask("a", "control") == "ok"
     requests = [("a", "goto 5 10"), ("b", "jam mount"), ("c", "jam mount 60"), ("d", "unjam dome")]
     _ = simulate(only: [], () => tasks.map(requests, ((client, line)) => ask(client, line)))
-    expect polled("mount_jam") == "on"
-    halted_at = polled("dec_axis")
+    expect field(poll(), "mount_jam") == "on"
+    halted_at = field(poll(), "dec_axis")
     expect ask("b", "unjam mount") == "ok"
     wait(10s)
-    expect polled("dec_axis") == halted_at and polled("sets_in") == "none"
+    expect field(poll(), "dec_axis") == halted_at and field(poll(), "sets_in") == "none"
   })
 }
 
@@ -602,7 +590,7 @@ test "of offsets that race with other clients, only the controller's counts" wit
     expect replies[..3] == ["ok", "error not_in_control", "ok"]
     expect field(replies[3], "mount") == "tracking"
     expect ask("a", "poll").contains("mount=tracking ra=1.001000 dec=60.01000")
-    expect polled("exposure") == "running"
+    expect field(poll(), "exposure") == "running"
   })
 }
 

@@ -2,6 +2,7 @@
 // commands takes about a tick. Times are the observatory's, from its start.
 import time
 import ./angle { degree }
+import ./helpers { field, night, number }
 import ./observatory { Observatory }
 import ./sky { Site }
 import ./state { Shared }
@@ -10,15 +11,16 @@ import ./ticks
 const owner: ClientId = ClientId(1)
 const watcher: ClientId = ClientId(2)
 
-// The default site, on the night of main.tests.
-fn night() -> Observatory {
-  start = time.parse("2027-01-08T06:16:00Z") else panic("it's a time")
+fn at_default_site() -> Observatory {
+  start = time.parse(night) else panic("it's a time")
   Observatory(Site { latitude: 32 * degree, longitude: -1116 * degree / 10 }, start, 864_000)
 }
 
-with Shared = state.new(night(), 1)
+with Shared = state.new(at_default_site(), 1)
 
 fn ask(client: ClientId, line: Str) -> Text { answer(client, command.parse(line)) }
+
+fn poll() -> Text { ask(watcher, "poll") }
 
 fn send(client: ClientId, line: Str) { expect ask(client, line).starts_with("ok") }
 
@@ -30,38 +32,30 @@ fn start_observing(star: Str = "5 10") {
   for line in ["control", "open", "goto {star}"] { send(owner, line) }
 }
 
-fn polled(name: Str) -> Text {
-  reply = ask(watcher, "poll")
-  word = reply.words().first_where(word => word.starts_with("{name}="))
-    else panic("no {name} in {reply}")
-  word.trim_prefix("{name}=")
-}
-
 fn expect_polled(fields: Str) {
-  for field in fields.words() {
-    (name, _) = field.cut('=')
-    expect "{name}={polled(name)}" == field
+  reply = poll()
+  for wanted in fields.words() {
+    (name, _) = wanted.cut('=')
+    expect "{name}={field(reply, name)}" == wanted
   }
 }
 
-fn number(name: Str) -> F64 { polled(name).to_float() else panic("{name} isn't a number") }
+fn expect_angle(name: Str, degrees: F64) { expect number(poll(), name).is_near(degrees, 0.01) }
 
-fn expect_angle(name: Str, degrees: F64) { expect number(name).is_near(degrees, 0.01) }
-
-fn expect_share(name: Str, share: F64) { expect number(name).is_near(share, 0.005) }
+fn expect_share(name: Str, share: F64) { expect number(poll(), name).is_near(share, 0.005) }
 
 // Each star is 54 minutes short of the meridian, and only the second crosses it near the zenith.
 test "a star has an hour on each side of the meridian below the pole, and 20 minutes above it" {
   (star, flip_in) = each(("18.9 60", 47514.9), ("6.9 60", 4432.9))
   send(owner, "control")
   expect ask(owner, "goto {star}").starts_with("ok side=west ")
-  expect number("flip_in").is_near(flip_in, 0.5)
+  expect number(poll(), "flip_in").is_near(flip_in, 0.5)
 }
 
 fn jam_the_dome_in_an_exposure(seconds: Int) {
   start_observing()
   skip_to(100s)
-  expect ask(watcher, "poll").ends_with("dome_jam=off mount_jam=off exposure_blocked=none")
+  expect poll().ends_with("dome_jam=off mount_jam=off exposure_blocked=none")
   send(owner, "expose {seconds}")
   expect ask(watcher, "jam dome") == "ok"
 }
@@ -78,10 +72,10 @@ test "an exposure goes on while the tube drifts behind a jammed dome" {
   expect_polled("exposure=done")
   expect_share("blocked", 0.560)
   expect_share("exposure_blocked", 0.106)
-  lost = polled("exposure_blocked")
+  lost = field(poll(), "exposure_blocked")
   expect ask(owner, "expose 10") == "error dome_jammed"
   skip_to(4000s)
-  expect polled("exposure_blocked") == lost
+  expect field(poll(), "exposure_blocked") == lost
 }
 
 test "a dome that's freed catches up by itself" {
@@ -113,10 +107,10 @@ test "rain closes the shutter of a jammed dome" {
 test "however an exposure is cut short, it keeps the share that it had lost by then" {
   jam_the_dome_in_an_exposure(3600)
   skip_to(3100s)
-  lost = polled("exposure_blocked")
+  lost = field(poll(), "exposure_blocked")
   send(owner, each("abort", "stop", "close", "release", "rain on", "jam mount"))
   skip_to(3700s)
-  expect polled("exposure_blocked") == lost and lost != "0.000"
+  expect field(poll(), "exposure_blocked") == lost and lost != "0.000"
 }
 
 test "a jammed dome refuses an exposure even with its slit in place, but isn't the first reason" {
@@ -222,12 +216,12 @@ test "the longest wait for a jam counts down like any other" {
 test "an offset shifts the position, and the dome and the setting time go with it" {
   start_observing()
   skip_to(100s)
-  expect number("sets_in").is_near(19369.9, 0.3)
+  expect number(poll(), "sets_in").is_near(19369.9, 0.3)
   expect ask(owner, "offset 150 -36") == "ok"
   expect_polled("mount=tracking slew_left=0.0")
   skip_to(101s)
   expect_polled("mount=tracking side=east ra=5.002778 dec=9.99000 dec_axis=80.01000 dome_left=0.0")
-  expect number("sets_in").is_near(19377.3, 0.3)
+  expect number(poll(), "sets_in").is_near(19377.3, 0.3)
 }
 
 test "an offset replaces the one before, even within a tick" {
@@ -275,7 +269,7 @@ test "an exposure may start just after an offset across the top of the dome" {
   expect ask(owner, "offset 0 -150") == "ok"
   expect_exposure_to_start(100)
   expect_polled("blocked=0.000")
-  expect number("dome_left").is_near(56.4, 0.5)
+  expect number(poll(), "dome_left").is_near(56.4, 0.5)
   skip_to(296s)
   expect_polled("exposure=done exposure_blocked=0.000")
 }
@@ -284,7 +278,7 @@ test "an exposure may start while tracking outruns the slit at the top of the do
   start_observing("4.1497 41.970")
   skip_to(210s)
   expect_polled("blocked=0.000")
-  expect number("dome_left").is_near(34.8, 0.5)
+  expect number(poll(), "dome_left").is_near(34.8, 0.5)
   expect_exposure_to_start(100)
   skip_to(311s)
   expect_polled("exposure=done exposure_blocked=0.000")
@@ -355,7 +349,9 @@ test "a dither and an exposure may come on the very tick that a flip ends" {
   start_observing("6.5 32")
   skip_to(3020s)
   expect ask(owner, "expose 10") == "error not_tracking"
-  skip_to(3020s + (Duration.from_float_seconds(number("slew_left")) else panic("it's a minute")))
+  skip_to(
+    3020s + (Duration.from_float_seconds(number(poll(), "slew_left")) else panic("it's a minute"))
+  )
   send(owner, "offset 10 0")
   expect_exposure_to_start(10)
 }
@@ -435,11 +431,11 @@ test "an offset that would take the tube into the keep-out zone is refused" {
   )
   start_observing(star)
   skip_to(elapsed)
-  before = ask(watcher, "poll")
+  before = poll()
   expect ask(owner, "offset {refused}") == "error flip_needed"
-  expect ask(watcher, "poll") == before
+  expect poll() == before
 
-  side = polled("side")
+  side = field(poll(), "side")
   send(owner, "offset {accepted}")
   skip_to(elapsed + 100ms)
   expect_polled("mount=tracking side={side}")
@@ -472,9 +468,9 @@ test "an offset is refused if it would bring a flip or the horizon into a runnin
   send(owner, "offset 1 1")
   skip_to(101s)
   send(owner, "expose {seconds}")
-  before = ask(watcher, "poll")
+  before = poll()
   expect ask(owner, line) == "error {refusal}"
-  expect ask(watcher, "poll") == before
+  expect poll() == before
 
   // Once the exposure is over, there's nothing to refuse it for.
   send(owner, "abort")
