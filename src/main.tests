@@ -32,6 +32,8 @@ fn start_exposing() {
   expect ask("a", "expose 600") == "ok exposure_left=600.0"
 }
 
+// --- Options and polls ---
+
 test "the observatory's clock starts where it's told, and runs at its own speed" with scenarios {
   with_server(["--speed", "60"], () => {
     expect field(ask("a", "poll"), "time").starts_with("2027-01-08T06:16:")
@@ -75,198 +77,7 @@ test "a poll of the parked telescope gives every field" with scenarios {
   })
 }
 
-test "the controller slews to a star, and anyone can watch" with scenarios {
-  with_server(["--silence", "5m"], () => {
-    expect poll().contains("dec=90.00000 alt=32.00000 az=0.00000")
-    expect ask("a", "control") == "ok"
-    expect ask("a", "goto 18 0") == "error below_horizon"
-    expect ask("a", "goto 25 0") == "error bad_arguments"
-
-    // This is two hours short of the meridian, and may go an hour past it.
-    plan = ask("a", "goto 08:00:00 -10:30:00")
-    expect field(plan, "side") == "west"
-    expect field(plan, "slew_left") == "33.5"
-    expect number(plan, "flip_in").is_near(3.0014 * 3590.17, 2.0)
-    expect field(poll(), "mount") == "slewing"
-
-    wait(34s)
-    expect poll().contains("mount=tracking ra=8.000000 dec=-10.50000")
-    expect field(poll(), "dec_axis") == "-100.50000"
-    expect number(poll(), "hour_axis").is_near(60.12, 0.01)
-    expect ask("a", "stop") == "ok"
-    expect field(poll(), "mount") == "stopped"
-    expect ask("a", "park") == "ok side=west slew_left=33.5 flip_in=none sets_in=none"
-    wait(34s)
-    expect field(poll(), "mount") == "parked"
-  })
-}
-
-test "a slew halts partway if its star sets first" with scenarios {
-  with_server(() => {
-    expect ask("a", "control") == "ok"
-    expect ask("a", "goto 0.0005 0") == "ok side=east slew_left=6.8 flip_in=none sets_in=6.7"
-    wait(7s)
-    expect field(poll(), "mount") == "stopped"
-    expect field(poll(), "dec") == "69.90000"
-    expect ask("a", "expose 1") == "error not_tracking"
-  })
-}
-
-test "a mount that's stopped on the pole keeps its side and its coordinates" with scenarios {
-  with_server(() => {
-    expect ask("a", "control") == "ok"
-    expect field(ask("a", "goto 9 90"), "side") == "west"
-    wait(20s)
-    expect ask("a", "stop") == "ok"
-    expect field(poll(), "side") == "west"
-    expect number(ask("a", "poll"), "ra").is_near(9.0, 0.001)
-  })
-}
-
-test "the dome turns to the line of sight, and not to the star's azimuth" with scenarios {
-  with_server(["--silence", "5m"], () => {
-    expect ask("a", "control") == "ok"
-    _ = ask("a", "goto 5.5 20")
-    expect number(ask("a", "poll"), "dome_left") > 30.0
-
-    wait(1m)
-    reply = ask("a", "poll")
-    expect field(reply, "dome_left") == "0.0"
-    expect field(reply, "dome_az") == field(reply, "crossing_az")
-    expect number(reply, "az") - number(reply, "dome_az") > 30.0
-  })
-}
-
-test "of clients that ask at once, just one gets control" with scenarios {
-  with_server(() => {
-    replies = simulate(only: [], () => tasks.map_index(3, i => ask("client-{i}", "control")))
-    expect replies.sorted() == ["error control_taken", "error control_taken", "ok"]
-  })
-}
-
-test "only the controller may move the telescope" with scenarios {
-  with_server(() => {
-    expect ask("a", "control") == "ok"
-    for line in [
-      "goto 6 30", "offset 1 1", "park", "stop", "release", "open", "close", "expose 1", "abort",
-    ] {
-      expect ask("b", line) == "error not_in_control"
-    }
-
-    expect field(ask("b", "poll"), "control") == "taken"
-    close("b")
-    expect field(ask("a", "poll"), "control") == "yours"
-  })
-}
-
-test "watchers that come and go at once don't disturb an exposure" with scenarios {
-  with_server(["--silence", "5m"], () => {
-    start_exposing()
-    lines = [
-      "poll", "control", "release", "stop", "abort", "close", "rain off", "park now", "hello",
-    ]
-    _ = simulate(only: [], () => tasks.map_index(lines.size, i => {
-      _ = ask("watcher-{i}", lines[i])
-      close("watcher-{i}")
-    }))
-
-    wait(1s)
-    reply = ask("a", "poll")
-    expect reply.contains("control=yours mount=tracking ra=1.000000 dec=60.00000")
-    expect reply.contains("closed_by=none rain=off blocked=0.000 exposure=running")
-  })
-}
-
-test "control ends with a release, a disconnection or a silence" with scenarios {
-  with_server(() => {
-    expect ask("a", "control") == "ok"
-    expect ask("a", "release") == "ok"
-    expect ask("b", "control") == "ok"
-    close("b")
-    wait(100ms)
-    expect ask("a", "control") == "ok"
-
-    // A refused command is a sign of life too.
-    wait(29s)
-    expect ask("a", "goto 18 0") == "error below_horizon"
-    wait(29s)
-    expect ask("c", "control") == "error control_taken"
-    wait(1s)
-    expect ask("a", "park") == "error not_in_control"
-    expect ask("c", "control") == "ok"
-  })
-}
-
-test "the light comes in as the shutter opens" with scenarios {
-  with_server(() => {
-    expect ask("a", "poll").contains("closed_by=startup rain=off blocked=1.000")
-    expect ask("a", "control") == "ok"
-    _ = ask("a", "open")
-    wait(4s)
-    expect field(poll(), "shutter") == "opening"
-    expect 0.2 < number(ask("a", "poll"), "blocked") < 0.5
-    wait(16s)
-    expect field(poll(), "blocked") == "0.000"
-    expect ask("a", "close") == "ok shutter_left=20.0"
-  })
-}
-
-test "rain closes the shutter, and it stays closed until it's told to open" with scenarios {
-  with_server(["--silence", "1h"], () => {
-    open_up()
-    expect ask("weather", "rain on") == "ok"
-    expect field(poll(), "shutter") == "closing"
-    expect ask("a", "open") == "error raining"
-    expect ask("weather", "rain off") == "ok"
-    wait(2m)
-    expect ask("a", "poll").contains("shutter=closed shutter_left=0.0 closed_by=rain rain=off")
-    open_up()
-  })
-}
-
-test "a silent controller loses the shutter, however much others poll" with scenarios {
-  with_server(["--speed", each("1", "10")], () => {
-    open_up()
-    expect ask("a", "poll").starts_with("ok ")
-    wait(29s)
-    expect field(poll(), "shutter") == "open"
-    _ = write_bytes("a", "pol", 100ms)  // Part of a line doesn't count.
-    wait(1s)
-    expect field(poll(), "closed_by") == "silence"
-
-    expect field(ask("a", "l"), "control") == "free"
-    expect ask("a", "control") == "ok"
-    wait(20s)
-    expect field(poll(), "shutter") == "closed"
-  })
-}
-
-test "a silence limit that isn't a whole number of ticks is given in full" with scenarios {
-  with_server(["--silence", "1.25s"], () => {
-    wait(each(0ms, 20ms, 40ms, 60ms, 80ms))  // One of these is late in a tick.
-    expect ask("a", "control") == "ok"
-    wait(1130ms)  // `ask` itself takes a little over 100 ms.
-    expect ask("a", "open") == "ok shutter_left=20.0"
-  })
-}
-
-type SilenceMs = Int where 1000 <= it <= 3000
-
-test "a controller may be silent for its whole limit, and not for two ticks more" (
-  limit_ms: SilenceMs,
-  starts_after_ms: u8,
-) with scenarios {
-  limit = Duration.from_ms(limit_ms)
-  speed = each(1, 3)
-  with_server(["--silence", "{limit}", "--speed", "{speed}"], () => {
-    wait(Duration.from_ms(starts_after_ms))
-    expect ask("a", "control") == "ok"
-    wait(limit - 110ms)  // `ask` itself takes from 100 to 110 ms.
-    expect ask("a", "abort") == "ok"
-    wait(limit - 100ms + 200ms / speed)
-    expect ask("a", "abort") == "error not_in_control"
-  })
-}
+// --- Lines that are written wrongly ---
 
 test "a line that's written wrongly doesn't break the silence, or close the connection"
     with scenarios {
@@ -284,6 +95,61 @@ test "a line that's written wrongly doesn't break the silence, or close the conn
     expect reply.bytes() == "error not_in_control\n" and not reply.is_closed()
   })
 }
+
+test "a jam that's written wrongly changes nothing, and leaves the connection open" with scenarios {
+  with_server(() => {
+    expect ask("b", "jam dome 1000") == "ok"
+    for line in [
+      "jam", "jam shutter", "jam dome 0", "jam dome -1", "jam dome 5 5", "unjam", "unjam dome 5",
+      "unjam shutter",
+    ] {
+      reply = write_bytes("b", "{line}\n", 1s)
+      expect reply.bytes() == "error bad_arguments\n" and not reply.is_closed()
+      expect number(ask("b", "poll"), "dome_jam") > 990.0 and field(poll(), "mount_jam") == "off"
+    }
+  })
+}
+
+test "an offset that's written wrongly changes nothing, and leaves the connection open"
+    with scenarios {
+  with_server(["--silence", "24h"], () => {
+    open_up()
+    _ = ask("a", "goto 5 10")
+    wait(80s)
+    for line in [
+      "offset", "offset 5", "offset 1 2 3", "offset 300.1 0", "offset 0 -301", "offset nan 0",
+      "offset 00:00:05 0",
+    ] {
+      reply = write_bytes("a", "{line}\n", 1s)
+      expect reply.bytes() == "error bad_arguments\n" and not reply.is_closed()
+      expect ask("a", "poll").contains("mount=tracking ra=5.000000 dec=10.00000")
+    }
+
+    expect ask("a", "offset +0.5 -300") == "ok"
+    expect ask("a", "poll").contains("mount=tracking ra=5.000009 dec=9.91667")
+  })
+}
+
+test "a degree sign in Latin-1 is a bad argument, and doesn't cost the exposure" with scenarios {
+  with_server(() => {
+    start_exposing()
+    reply = write_bytes("a", concat(["goto 5.5 20", [0xb0], "\n"]), 1s)
+    expect reply.bytes() == "error bad_arguments\n" and not reply.is_closed()
+    expect field(poll(), "exposure") == "running"
+  })
+}
+
+test "a line that isn't a command closes the connection" with scenarios {
+  with_server(() => {
+    unknown = write_bytes("a", "hello\npoll\n", 1s)
+    expect unknown.bytes() == "error unknown_command\n" and unknown.is_closed()
+
+    long = write_bytes("b", "poll{" ".repeat(300)}\n", 1s)
+    expect long.bytes() == "error line_too_long\n" and long.is_closed()
+  })
+}
+
+// --- Idle connections and shutdown ---
 
 test "a connection is closed once it's been idle for a minute longer than the silence limit"
     with scenarios {
@@ -376,35 +242,75 @@ test "a connection that's closed short of the idle limit isn't told that it's id
   })
 }
 
-test "a controller that keeps polling keeps its connection and its exposure" with scenarios {
+test "a shutdown doesn't wait for an idle client" with scenarios {
   with_server(() => {
-    start_exposing()
-    for _ in 0..21 {
-      wait(29s)
-      expect field(ask("a", "poll"), "control") == "yours"
+    expect ask("a", "poll").starts_with("ok ")
+    since = checkpoint()
+    send_sigterm()
+    expect since.exit_codes() == [0]
+    expect checkpoint().at - since.at < 1000
+  })
+}
+
+// --- Control ---
+
+test "of clients that ask at once, just one gets control" with scenarios {
+  with_server(() => {
+    replies = simulate(only: [], () => tasks.map_index(3, i => ask("client-{i}", "control")))
+    expect replies.sorted() == ["error control_taken", "error control_taken", "ok"]
+  })
+}
+
+test "only the controller may move the telescope" with scenarios {
+  with_server(() => {
+    expect ask("a", "control") == "ok"
+    for line in [
+      "goto 6 30", "offset 1 1", "park", "stop", "release", "open", "close", "expose 1", "abort",
+    ] {
+      expect ask("b", line) == "error not_in_control"
     }
 
-    expect field(ask("a", "poll"), "exposure") == "done"
+    expect field(ask("b", "poll"), "control") == "taken"
+    close("b")
+    expect field(ask("a", "poll"), "control") == "yours"
   })
 }
 
-test "a controller that the server hangs up on loses the shutter at once" with scenarios {
-  line = each("hello", "x".repeat(257))
-  with_server(() => {
+test "watchers that come and go at once don't disturb an exposure" with scenarios {
+  with_server(["--silence", "5m"], () => {
     start_exposing()
-    expect write_bytes("a", "{line}\n", 1s).is_closed()
-    expect field(poll(), "control") == "free"
-    expect field(poll(), "shutter") == "closing"
-    expect field(poll(), "exposure") == "interrupted_by_disconnect"
+    lines = [
+      "poll", "control", "release", "stop", "abort", "close", "rain off", "park now", "hello",
+    ]
+    _ = simulate(only: [], () => tasks.map_index(lines.size, i => {
+      _ = ask("watcher-{i}", lines[i])
+      close("watcher-{i}")
+    }))
+
+    wait(1s)
+    reply = ask("a", "poll")
+    expect reply.contains("control=yours mount=tracking ra=1.000000 dec=60.00000")
+    expect reply.contains("closed_by=none rain=off blocked=0.000 exposure=running")
   })
 }
 
-test "a degree sign in Latin-1 is a bad argument, and doesn't cost the exposure" with scenarios {
+test "control ends with a release, a disconnection or a silence" with scenarios {
   with_server(() => {
-    start_exposing()
-    reply = write_bytes("a", concat(["goto 5.5 20", [0xb0], "\n"]), 1s)
-    expect reply.bytes() == "error bad_arguments\n" and not reply.is_closed()
-    expect field(poll(), "exposure") == "running"
+    expect ask("a", "control") == "ok"
+    expect ask("a", "release") == "ok"
+    expect ask("b", "control") == "ok"
+    close("b")
+    wait(100ms)
+    expect ask("a", "control") == "ok"
+
+    // A refused command is a sign of life too.
+    wait(29s)
+    expect ask("a", "goto 18 0") == "error below_horizon"
+    wait(29s)
+    expect ask("c", "control") == "error control_taken"
+    wait(1s)
+    expect ask("a", "park") == "error not_in_control"
+    expect ask("c", "control") == "ok"
   })
 }
 
@@ -422,6 +328,164 @@ test "a controller that leaves closes the shutter at once" with scenarios {
   })
 }
 
+test "a controller that the server hangs up on loses the shutter at once" with scenarios {
+  line = each("hello", "x".repeat(257))
+  with_server(() => {
+    start_exposing()
+    expect write_bytes("a", "{line}\n", 1s).is_closed()
+    expect field(poll(), "control") == "free"
+    expect field(poll(), "shutter") == "closing"
+    expect field(poll(), "exposure") == "interrupted_by_disconnect"
+  })
+}
+
+// --- Silence ---
+
+test "a silent controller loses the shutter, however much others poll" with scenarios {
+  with_server(["--speed", each("1", "10")], () => {
+    open_up()
+    expect ask("a", "poll").starts_with("ok ")
+    wait(29s)
+    expect field(poll(), "shutter") == "open"
+    _ = write_bytes("a", "pol", 100ms)  // Part of a line doesn't count.
+    wait(1s)
+    expect field(poll(), "closed_by") == "silence"
+
+    expect field(ask("a", "l"), "control") == "free"
+    expect ask("a", "control") == "ok"
+    wait(20s)
+    expect field(poll(), "shutter") == "closed"
+  })
+}
+
+test "a silence limit that isn't a whole number of ticks is given in full" with scenarios {
+  with_server(["--silence", "1.25s"], () => {
+    wait(each(0ms, 20ms, 40ms, 60ms, 80ms))  // One of these is late in a tick.
+    expect ask("a", "control") == "ok"
+    wait(1130ms)  // `ask` itself takes a little over 100 ms.
+    expect ask("a", "open") == "ok shutter_left=20.0"
+  })
+}
+
+type SilenceMs = Int where 1000 <= it <= 3000
+
+test "a controller may be silent for its whole limit, and not for two ticks more" (
+  limit_ms: SilenceMs,
+  starts_after_ms: u8,
+) with scenarios {
+  limit = Duration.from_ms(limit_ms)
+  speed = each(1, 3)
+  with_server(["--silence", "{limit}", "--speed", "{speed}"], () => {
+    wait(Duration.from_ms(starts_after_ms))
+    expect ask("a", "control") == "ok"
+    wait(limit - 110ms)  // `ask` itself takes from 100 to 110 ms.
+    expect ask("a", "abort") == "ok"
+    wait(limit - 100ms + 200ms / speed)
+    expect ask("a", "abort") == "error not_in_control"
+  })
+}
+
+test "an offset that's refused still breaks the silence" with scenarios {
+  with_server(() => {
+    expect ask("a", "control") == "ok"
+    wait(29s)
+    expect ask("a", "offset 1 1") == "error not_tracking"
+    wait(29s)
+    expect field(ask("a", "poll"), "control") == "yours"
+  })
+}
+
+test "a controller that keeps polling keeps its connection and its exposure" with scenarios {
+  with_server(() => {
+    start_exposing()
+    for _ in 0..21 {
+      wait(29s)
+      expect field(ask("a", "poll"), "control") == "yours"
+    }
+
+    expect field(ask("a", "poll"), "exposure") == "done"
+  })
+}
+
+// --- The mount ---
+
+test "the controller slews to a star, and anyone can watch" with scenarios {
+  with_server(["--silence", "5m"], () => {
+    expect poll().contains("dec=90.00000 alt=32.00000 az=0.00000")
+    expect ask("a", "control") == "ok"
+    expect ask("a", "goto 18 0") == "error below_horizon"
+    expect ask("a", "goto 25 0") == "error bad_arguments"
+
+    // This is two hours short of the meridian, and may go an hour past it.
+    plan = ask("a", "goto 08:00:00 -10:30:00")
+    expect field(plan, "side") == "west"
+    expect field(plan, "slew_left") == "33.5"
+    expect number(plan, "flip_in").is_near(3.0014 * 3590.17, 2.0)
+    expect field(poll(), "mount") == "slewing"
+
+    wait(34s)
+    expect poll().contains("mount=tracking ra=8.000000 dec=-10.50000")
+    expect field(poll(), "dec_axis") == "-100.50000"
+    expect number(poll(), "hour_axis").is_near(60.12, 0.01)
+    expect ask("a", "stop") == "ok"
+    expect field(poll(), "mount") == "stopped"
+    expect ask("a", "park") == "ok side=west slew_left=33.5 flip_in=none sets_in=none"
+    wait(34s)
+    expect field(poll(), "mount") == "parked"
+  })
+}
+
+test "a slew halts partway if its star sets first" with scenarios {
+  with_server(() => {
+    expect ask("a", "control") == "ok"
+    expect ask("a", "goto 0.0005 0") == "ok side=east slew_left=6.8 flip_in=none sets_in=6.7"
+    wait(7s)
+    expect field(poll(), "mount") == "stopped"
+    expect field(poll(), "dec") == "69.90000"
+    expect ask("a", "expose 1") == "error not_tracking"
+  })
+}
+
+test "a mount that's stopped on the pole keeps its side and its coordinates" with scenarios {
+  with_server(() => {
+    expect ask("a", "control") == "ok"
+    expect field(ask("a", "goto 9 90"), "side") == "west"
+    wait(20s)
+    expect ask("a", "stop") == "ok"
+    expect field(poll(), "side") == "west"
+    expect number(ask("a", "poll"), "ra").is_near(9.0, 0.001)
+  })
+}
+
+// --- The shutter ---
+
+test "the light comes in as the shutter opens" with scenarios {
+  with_server(() => {
+    expect ask("a", "poll").contains("closed_by=startup rain=off blocked=1.000")
+    expect ask("a", "control") == "ok"
+    _ = ask("a", "open")
+    wait(4s)
+    expect field(poll(), "shutter") == "opening"
+    expect 0.2 < number(ask("a", "poll"), "blocked") < 0.5
+    wait(16s)
+    expect field(poll(), "blocked") == "0.000"
+    expect ask("a", "close") == "ok shutter_left=20.0"
+  })
+}
+
+test "rain closes the shutter, and it stays closed until it's told to open" with scenarios {
+  with_server(["--silence", "1h"], () => {
+    open_up()
+    expect ask("weather", "rain on") == "ok"
+    expect field(poll(), "shutter") == "closing"
+    expect ask("a", "open") == "error raining"
+    expect ask("weather", "rain off") == "ok"
+    wait(2m)
+    expect ask("a", "poll").contains("shutter=closed shutter_left=0.0 closed_by=rain rain=off")
+    open_up()
+  })
+}
+
 test "rain wins a race with an order to open" with scenarios {
   with_server(() => {
     expect ask("a", "control") == "ok"
@@ -431,6 +495,8 @@ test "rain wins a race with an order to open" with scenarios {
     expect field(poll(), "shutter") == "closed"
   })
 }
+
+// --- Exposures ---
 
 test "an exposure waits for the mount, the shutter and the dome, and then counts down"
     with scenarios {
@@ -458,18 +524,6 @@ test "an exposure waits for the mount, the shutter and the dome, and then counts
     expect ask("a", "poll").ends_with(
       "blocked=0.000 exposure=done exposure_left=0.0 dome_jam=off mount_jam=off exposure_blocked=0.000"
     )
-  })
-}
-
-test "a client that waits out dome_left can start its exposure" with scenarios {
-  with_server(["--silence", "5m"], () => {
-    open_up()
-
-    // This star's light passes near the top of the dome, where its azimuth changes quickly.
-    _ = ask("a", "goto 7 40")
-    dome_left = number(ask("a", "poll"), "dome_left")
-    wait(Duration.from_float_seconds(dome_left) else panic("it's under a minute"))
-    expect ask("a", "expose 10") == "ok exposure_left=10.0"
   })
 }
 
@@ -509,19 +563,49 @@ test "an exposure that's cut short says why" with scenarios {
   })
 }
 
-test "a jam that's written wrongly changes nothing, and leaves the connection open" with scenarios {
-  with_server(() => {
-    expect ask("b", "jam dome 1000") == "ok"
-    for line in [
-      "jam", "jam shutter", "jam dome 0", "jam dome -1", "jam dome 5 5", "unjam", "unjam dome 5",
-      "unjam shutter",
-    ] {
-      reply = write_bytes("b", "{line}\n", 1s)
-      expect reply.bytes() == "error bad_arguments\n" and not reply.is_closed()
-      expect number(ask("b", "poll"), "dome_jam") > 990.0 and field(poll(), "mount_jam") == "off"
-    }
+// --- The dome ---
+
+test "the dome turns to the line of sight, and not to the star's azimuth" with scenarios {
+  with_server(["--silence", "5m"], () => {
+    expect ask("a", "control") == "ok"
+    _ = ask("a", "goto 5.5 20")
+    expect number(ask("a", "poll"), "dome_left") > 30.0
+
+    wait(1m)
+    reply = ask("a", "poll")
+    expect field(reply, "dome_left") == "0.0"
+    expect field(reply, "dome_az") == field(reply, "crossing_az")
+    expect number(reply, "az") - number(reply, "dome_az") > 30.0
   })
 }
+
+test "a client that waits out dome_left can start its exposure" with scenarios {
+  with_server(["--silence", "5m"], () => {
+    open_up()
+
+    // This star's light passes near the top of the dome, where its azimuth changes quickly.
+    _ = ask("a", "goto 7 40")
+    dome_left = number(ask("a", "poll"), "dome_left")
+    wait(Duration.from_float_seconds(dome_left) else panic("it's under a minute"))
+    expect ask("a", "expose 10") == "ok exposure_left=10.0"
+  })
+}
+
+// --- Offsets ---
+
+test "of offsets that race with other clients, only the controller's counts" with scenarios {
+  with_server(() => {
+    start_exposing()
+    requests = [("a", "offset 54 36"), ("b", "offset -54 -36"), ("c", "jam dome"), ("d", "poll")]
+    replies = simulate(only: [], () => tasks.map(requests, ((client, line)) => ask(client, line)))
+    expect replies[..3] == ["ok", "error not_in_control", "ok"]
+    expect field(replies[3], "mount") == "tracking"
+    expect ask("a", "poll").contains("mount=tracking ra=1.001000 dec=60.01000")
+    expect field(poll(), "exposure") == "running"
+  })
+}
+
+// --- Jams ---
 
 test "jams outlast connections and controllers, and don't keep the shutter open" with scenarios {
   with_server(() => {
@@ -549,67 +633,5 @@ test "a jam wins a race with an order to move, and with a later jam" with scenar
     expect ask("b", "unjam mount") == "ok"
     wait(10s)
     expect field(poll(), "dec_axis") == halted_at and field(poll(), "sets_in") == "none"
-  })
-}
-
-test "an offset that's written wrongly changes nothing, and leaves the connection open"
-    with scenarios {
-  with_server(["--silence", "24h"], () => {
-    open_up()
-    _ = ask("a", "goto 5 10")
-    wait(80s)
-    for line in [
-      "offset", "offset 5", "offset 1 2 3", "offset 300.1 0", "offset 0 -301", "offset nan 0",
-      "offset 00:00:05 0",
-    ] {
-      reply = write_bytes("a", "{line}\n", 1s)
-      expect reply.bytes() == "error bad_arguments\n" and not reply.is_closed()
-      expect ask("a", "poll").contains("mount=tracking ra=5.000000 dec=10.00000")
-    }
-
-    expect ask("a", "offset +0.5 -300") == "ok"
-    expect ask("a", "poll").contains("mount=tracking ra=5.000009 dec=9.91667")
-  })
-}
-
-test "an offset that's refused still breaks the silence" with scenarios {
-  with_server(() => {
-    expect ask("a", "control") == "ok"
-    wait(29s)
-    expect ask("a", "offset 1 1") == "error not_tracking"
-    wait(29s)
-    expect field(ask("a", "poll"), "control") == "yours"
-  })
-}
-
-test "of offsets that race with other clients, only the controller's counts" with scenarios {
-  with_server(() => {
-    start_exposing()
-    requests = [("a", "offset 54 36"), ("b", "offset -54 -36"), ("c", "jam dome"), ("d", "poll")]
-    replies = simulate(only: [], () => tasks.map(requests, ((client, line)) => ask(client, line)))
-    expect replies[..3] == ["ok", "error not_in_control", "ok"]
-    expect field(replies[3], "mount") == "tracking"
-    expect ask("a", "poll").contains("mount=tracking ra=1.001000 dec=60.01000")
-    expect field(poll(), "exposure") == "running"
-  })
-}
-
-test "a line that isn't a command closes the connection" with scenarios {
-  with_server(() => {
-    unknown = write_bytes("a", "hello\npoll\n", 1s)
-    expect unknown.bytes() == "error unknown_command\n" and unknown.is_closed()
-
-    long = write_bytes("b", "poll{" ".repeat(300)}\n", 1s)
-    expect long.bytes() == "error line_too_long\n" and long.is_closed()
-  })
-}
-
-test "a shutdown doesn't wait for an idle client" with scenarios {
-  with_server(() => {
-    expect ask("a", "poll").starts_with("ok ")
-    since = checkpoint()
-    send_sigterm()
-    expect since.exit_codes() == [0]
-    expect checkpoint().at - since.at < 1000
   })
 }

@@ -44,6 +44,12 @@ fn expect_angle(name: Str, degrees: F64) { expect number(poll(), name).is_near(d
 
 fn expect_share(name: Str, share: F64) { expect number(poll(), name).is_near(share, 0.005) }
 
+fn expect_exposure_to_start(seconds: Int) {
+  expect ask(owner, "expose {seconds}") == "ok exposure_left={seconds}.0"
+}
+
+// --- The mount ---
+
 // Each star is 54 minutes short of the meridian, and only the second crosses it near the zenith.
 test "a star has an hour on each side of the meridian below the pole, and 20 minutes above it" {
   (star, flip_in) = each(("18.9 60", 47514.9), ("6.9 60", 4432.9))
@@ -52,204 +58,73 @@ test "a star has an hour on each side of the meridian below the pole, and 20 min
   expect number(poll(), "flip_in").is_near(flip_in, 0.5)
 }
 
-fn jam_the_dome_in_an_exposure(seconds: Int) {
-  start_observing()
+test "the mount flips with nobody in control" {
+  start_observing("6.5 32")
   skip_to(100s)
-  expect poll().ends_with("dome_jam=off mount_jam=off exposure_blocked=none")
-  send(owner, "expose {seconds}")
-  expect ask(watcher, "jam dome") == "ok"
-}
-
-test "an exposure goes on while the tube drifts behind a jammed dome" {
-  jam_the_dome_in_an_exposure(3600)
-  for elapsed in [100s, 1900s, 3700s] {
-    skip_to(elapsed)
-    expect_polled("dome_jam=on dome_left=none mount=tracking")
-    expect_angle("dome_az", 165.24)
-    if elapsed == 1900s { expect_polled("blocked=0.000 exposure_blocked=0.000") }
-  }
-
-  expect_polled("exposure=done")
-  expect_share("blocked", 0.560)
-  expect_share("exposure_blocked", 0.106)
-  lost = field(poll(), "exposure_blocked")
-  expect ask(owner, "expose 10") == "error dome_jammed"
-  skip_to(4000s)
-  expect field(poll(), "exposure_blocked") == lost
-}
-
-test "a dome that's freed catches up by itself" {
-  jam_the_dome_in_an_exposure(3600)
+  send(owner, "release")
+  skip_to(3020s)
+  expect_polled("mount=slewing side=east")
   skip_to(3100s)
-  expect ask(watcher, "unjam dome") == "ok"
-  expect_share("blocked", 0.302)
-  expect_share("exposure_blocked", 0.041)
-  expect_polled("dome_jam=off dome_left=6.0")
-
-  skip_to(3110s)
-  expect_polled("blocked=0.000 exposure=running")
-  skip_to(3700s)
-  expect_polled("exposure=done")
-  expect_share("exposure_blocked", 0.034)
-  send(owner, "expose 10")
-  expect_polled("exposure_blocked=0.000")
+  expect_polled("control=free mount=tracking ra=6.500000 dec=32.00000 side=east dome_left=0.0")
+  expect_polled("shutter=closed closed_by=release blocked=1.000")
 }
 
-test "rain closes the shutter of a jammed dome" {
-  jam_the_dome_in_an_exposure(600)
-  skip_to(200s)
-  send(watcher, "rain on")
-  skip_to(220s)
-  expect_polled("shutter=closed closed_by=rain exposure=interrupted_by_rain exposure_blocked=0.000")
-  expect ask(owner, "expose 10") == "error shutter_not_open"
-}
-
-test "however an exposure is cut short, it keeps the share that it had lost by then" {
-  jam_the_dome_in_an_exposure(3600)
-  skip_to(3100s)
-  lost = field(poll(), "exposure_blocked")
-  send(owner, each("abort", "stop", "close", "release", "rain on", "jam mount"))
-  skip_to(3700s)
-  expect field(poll(), "exposure_blocked") == lost and lost != "0.000"
-}
-
-test "a jammed dome refuses an exposure even with its slit in place, but isn't the first reason" {
-  jam_the_dome_in_an_exposure(10)
-  expect ask(owner, "expose 10") == "error exposing"
-  send(owner, "abort")
-  for line in ["expose 10", "expose 86400"] { expect ask(owner, line) == "error dome_jammed" }
-  send(owner, "goto 6 10")
-  expect ask(owner, "expose 10") == "error not_tracking"
-}
-
-test "a mount that jams in a slew halts, and waits for an order once it's freed" {
-  start_observing()
-  is_timed = each(true, false)
-  if is_timed {
-    expect ask(watcher, "jam mount 10") == "ok"
-    expect_polled("slew_left=26.7 mount_jam=10.0")
-  }
-
-  skip_to(10s)
-  if not is_timed { expect ask(watcher, "jam mount") == "ok" }
-  halted = "mount=stopped hour_axis=-30.00000 dec_axis=30.00000 sets_in=none"
-  expect_polled("{halted} mount_jam=on")
-  for line in ["goto 5 10", "goto 18 -60", "park"] {
-    expect ask(owner, line) == "error mount_jammed"
-  }
-
-  expect ask(watcher, "park") == "error not_in_control"
-  expect ask(owner, "expose 10") == "error not_tracking"
-  skip_to(20s)
-  expect ask(watcher, "unjam mount") == "ok"
+test "parking from the west ends on the east" {
+  start_observing("8 -10.5")
   skip_to(100s)
-  expect_polled("{halted} mount_jam=off")
-  send(owner, "goto 5 10")
-}
-
-test "a jammed mount gives up its parking, and still takes a stop" {
-  start_observing()
-  skip_to(10s)
   send(owner, "park")
-  skip_to(15s)
-  send(watcher, "jam mount")
-  if each(true, false) { expect ask(owner, "stop") == "ok" }
-  send(watcher, "unjam mount")
-  skip_to(100s)
-  expect_polled("mount=stopped hour_axis=-15.00000 dec_axis=15.00000 shutter=open")
+  skip_to(120s)
+  expect_polled("mount=slewing side=west dec_axis=-40.50000 slew_left=13.5")
+  skip_to(140s)
+  expect_polled("mount=parked side=east hour_axis=0.00000 dec_axis=0.00000")
 }
 
-test "an exposure that finishes just as the mount jams is done" {
+// --- The shutter ---
+
+test "a shutter turns back from where it is" {
+  for line in ["control", "open"] { send(owner, line) }
+  skip_to(5s)
+  expect ask(owner, "close") == "ok shutter_left=5.0"
+  skip_to(7s)
+  expect ask(owner, "open") == "ok shutter_left=17.0"
+  skip_to(24s)
+  expect_polled("shutter=open closed_by=none")
+}
+
+test "the first reason for closing the shutter stands" {
+  for line in ["control", "open"] { send(owner, line) }
+  skip_to(30s)
+  send(owner, "rain on")
+  skip_to(35s)
+  expect ask(owner, "rain off") == "ok"
+  expect ask(owner, "close") == "ok shutter_left=15.0"
+  expect ask(owner, "release") == "ok"
+  skip_to(50s)
+  expect_polled("control=free shutter=closed closed_by=rain rain=off")
+}
+
+// --- Exposures ---
+
+test "an exposure is the first reason to refuse a goto, until it's aborted" {
   start_observing()
   skip_to(100s)
-  send(watcher, "jam mount 60")
-  send(owner, "expose 60")
-  skip_to(160s)
-  expect_polled("exposure=done mount=stopped")
-  expect_angle("hour_axis", -74.35)
+  expect_exposure_to_start(10)
+  expect ask(owner, "goto 18 0") == "error exposing"
+  expect ask(owner, "abort") == "ok"
+  skip_to(110s)
+  expect ask(owner, "goto 18 0") == "error below_horizon"
+  expect_polled("exposure=aborted exposure_left=0.0 exposure_blocked=0.000")
 }
 
-test "an exposure that the mount's jam will cut short is accepted, and then says so" {
+test "an exposure is refused for the dome before it's refused for the horizon" {
   start_observing()
+  skip_to(30s)
+  expect ask(owner, "expose 86400") == "error dome_turning"
   skip_to(100s)
-  send(watcher, "jam mount 59.9")
-  send(owner, "expose 60")
-  skip_to(160s)
-  expect_polled("exposure=interrupted_by_jam shutter=open closed_by=none")
-  expect ask(owner, "expose 10") == "error not_tracking"
+  expect ask(owner, "expose 86400") == "error star_sets sets_in=19369.9"
 }
 
-test "a mount that jams in a flip halts, and the dome turns to face it" {
-  start_observing()
-  send(owner, "goto 6.5 32")
-  send(watcher, "jam mount 3010.2")
-  skip_to(3100s)
-  expect_polled("mount=stopped side=west dome_left=0.0 blocked=0.000")
-  expect_angle("hour_axis", 54.80)
-  expect_angle("dec_axis", -17.80)
-}
-
-test "a jam replaces one that's waiting, leaves one that has begun, and outlasts its client" {
-  start_observing()
-  send(watcher, "jam dome 50")
-  skip_to(10s)
-  send(watcher, "jam dome 100")
-  send(watcher, "jam mount")
-  state.at_present(observatory => observatory.disconnect(watcher))
-  skip_to(60s)
-  expect ask(owner, "poll").contains("dome_jam=50.0 mount_jam=on")
-
-  send(owner, "jam mount 5")
-  send(owner, "unjam dome")
-  for elapsed in [61s, 200s] {
-    skip_to(elapsed)
-    expect ask(owner, "poll").contains("dome_jam=off mount_jam=on")
-  }
-}
-
-test "the longest wait for a jam counts down like any other" {
-  send(watcher, "jam dome 1152921504606")
-  skip_to(1500ms)
-  expect_polled("dome_jam=1152921504604.5")
-}
-
-test "an offset shifts the position, and the dome and the setting time go with it" {
-  start_observing()
-  skip_to(100s)
-  expect number(poll(), "sets_in").is_near(19369.9, 0.3)
-  expect ask(owner, "offset 150 -36") == "ok"
-  expect_polled("mount=tracking slew_left=0.0")
-  skip_to(101s)
-  expect_polled("mount=tracking side=east ra=5.002778 dec=9.99000 dec_axis=80.01000 dome_left=0.0")
-  expect number(poll(), "sets_in").is_near(19377.3, 0.3)
-}
-
-test "an offset replaces the one before, even within a tick" {
-  start_observing()
-  skip_to(100s)
-  for line in ["offset 150 -36", "offset -54 7.2"] { expect ask(owner, line) == "ok" }
-  skip_to(101s)
-  expect_polled("ra=4.999000 dec=10.00200")
-  send(owner, "offset 0 0")
-  skip_to(102s)
-  expect_polled("ra=5.000000 dec=10.00000")
-}
-
-test "an exposure goes on through an offset" {
-  start_observing()
-  skip_to(100s)
-  send(owner, "expose 600")
-  skip_to(200s)
-  expect ask(owner, "offset 300 300") == "ok"
-  skip_to(201s)
-  expect_polled("ra=5.005556 dec=10.08333 exposure=running exposure_left=499.0")
-  skip_to(700s)
-  expect_polled("exposure=done exposure_blocked=0.000")
-}
-
-fn expect_exposure_to_start(seconds: Int) {
-  expect ask(owner, "expose {seconds}") == "ok exposure_left={seconds}.0"
-}
+// --- The dome catching up ---
 
 test "an exposure may start in the same tick as an offset" {
   start_observing()
@@ -356,12 +231,40 @@ test "a dither and an exposure may come on the very tick that a flip ends" {
   expect_exposure_to_start(10)
 }
 
-test "a dome that faces away refuses no offset while it's jammed, or has yet to catch up" {
-  send(watcher, "jam dome")
+// --- Offsets ---
+
+test "an offset shifts the position, and the dome and the setting time go with it" {
   start_observing()
   skip_to(100s)
-  expect_polled("blocked=1.000")
-  for line in ["offset 10 0", "unjam dome", "offset 0 10"] { expect ask(owner, line) == "ok" }
+  expect number(poll(), "sets_in").is_near(19369.9, 0.3)
+  expect ask(owner, "offset 150 -36") == "ok"
+  expect_polled("mount=tracking slew_left=0.0")
+  skip_to(101s)
+  expect_polled("mount=tracking side=east ra=5.002778 dec=9.99000 dec_axis=80.01000 dome_left=0.0")
+  expect number(poll(), "sets_in").is_near(19377.3, 0.3)
+}
+
+test "an offset replaces the one before, even within a tick" {
+  start_observing()
+  skip_to(100s)
+  for line in ["offset 150 -36", "offset -54 7.2"] { expect ask(owner, line) == "ok" }
+  skip_to(101s)
+  expect_polled("ra=4.999000 dec=10.00200")
+  send(owner, "offset 0 0")
+  skip_to(102s)
+  expect_polled("ra=5.000000 dec=10.00000")
+}
+
+test "an exposure goes on through an offset" {
+  start_observing()
+  skip_to(100s)
+  send(owner, "expose 600")
+  skip_to(200s)
+  expect ask(owner, "offset 300 300") == "ok"
+  skip_to(201s)
+  expect_polled("ra=5.005556 dec=10.08333 exposure=running exposure_left=499.0")
+  skip_to(700s)
+  expect_polled("exposure=done exposure_blocked=0.000")
 }
 
 test "an offset outlasts a flip and a controller, but not a goto" {
@@ -398,13 +301,7 @@ test "an offset wraps at 24 hours, and may reach the pole but not pass it" {
   expect_polled("mount=tracking dec=90.00000")
 }
 
-test "an offset to below the horizon is refused" {
-  start_observing("6 -57.95")
-  skip_to(100s)
-  expect ask(owner, "offset 0 -300") == "error below_horizon"
-  skip_to(101s)
-  expect_polled("mount=tracking dec=-57.95000")
-}
+// --- Refused offsets ---
 
 test "an offset needs control, and a mount that's tracking" {
   start_observing()
@@ -419,6 +316,14 @@ test "an offset needs control, and a mount that's tracking" {
     skip_to(elapsed)
     expect ask(owner, "offset 1 1") == "error not_tracking"
   }
+}
+
+test "an offset to below the horizon is refused" {
+  start_observing("6 -57.95")
+  skip_to(100s)
+  expect ask(owner, "offset 0 -300") == "error below_horizon"
+  skip_to(101s)
+  expect_polled("mount=tracking dec=-57.95000")
 }
 
 // Here the zone begins at 95 degrees for declinations between 2 and 62, and at 105 for the rest.
@@ -477,26 +382,159 @@ test "an offset is refused if it would bring a flip or the horizon into a runnin
   expect ask(owner, line) == "ok"
 }
 
-test "a shutter turns back from where it is" {
-  for line in ["control", "open"] { send(owner, line) }
-  skip_to(5s)
-  expect ask(owner, "close") == "ok shutter_left=5.0"
-  skip_to(7s)
-  expect ask(owner, "open") == "ok shutter_left=17.0"
-  skip_to(24s)
-  expect_polled("shutter=open closed_by=none")
+test "a dome that faces away refuses no offset while it's jammed, or has yet to catch up" {
+  send(watcher, "jam dome")
+  start_observing()
+  skip_to(100s)
+  expect_polled("blocked=1.000")
+  for line in ["offset 10 0", "unjam dome", "offset 0 10"] { expect ask(owner, line) == "ok" }
 }
 
-test "the first reason for closing the shutter stands" {
-  for line in ["control", "open"] { send(owner, line) }
-  skip_to(30s)
-  send(owner, "rain on")
-  skip_to(35s)
-  expect ask(owner, "rain off") == "ok"
-  expect ask(owner, "close") == "ok shutter_left=15.0"
-  expect ask(owner, "release") == "ok"
-  skip_to(50s)
-  expect_polled("control=free shutter=closed closed_by=rain rain=off")
+// --- Jams ---
+
+test "a jam replaces one that's waiting, leaves one that has begun, and outlasts its client" {
+  start_observing()
+  send(watcher, "jam dome 50")
+  skip_to(10s)
+  send(watcher, "jam dome 100")
+  send(watcher, "jam mount")
+  state.at_present(observatory => observatory.disconnect(watcher))
+  skip_to(60s)
+  expect ask(owner, "poll").contains("dome_jam=50.0 mount_jam=on")
+
+  send(owner, "jam mount 5")
+  send(owner, "unjam dome")
+  for elapsed in [61s, 200s] {
+    skip_to(elapsed)
+    expect ask(owner, "poll").contains("dome_jam=off mount_jam=on")
+  }
+}
+
+test "the longest wait for a jam counts down like any other" {
+  send(watcher, "jam dome 1152921504606")
+  skip_to(1500ms)
+  expect_polled("dome_jam=1152921504604.5")
+}
+
+// --- A jammed dome ---
+
+fn jam_the_dome_in_an_exposure(seconds: Int) {
+  start_observing()
+  skip_to(100s)
+  expect poll().ends_with("dome_jam=off mount_jam=off exposure_blocked=none")
+  send(owner, "expose {seconds}")
+  expect ask(watcher, "jam dome") == "ok"
+}
+
+test "an exposure goes on while the tube drifts behind a jammed dome" {
+  jam_the_dome_in_an_exposure(3600)
+  for elapsed in [100s, 1900s, 3700s] {
+    skip_to(elapsed)
+    expect_polled("dome_jam=on dome_left=none mount=tracking")
+    expect_angle("dome_az", 165.24)
+    if elapsed == 1900s { expect_polled("blocked=0.000 exposure_blocked=0.000") }
+  }
+
+  expect_polled("exposure=done")
+  expect_share("blocked", 0.560)
+  expect_share("exposure_blocked", 0.106)
+  lost = field(poll(), "exposure_blocked")
+  expect ask(owner, "expose 10") == "error dome_jammed"
+  skip_to(4000s)
+  expect field(poll(), "exposure_blocked") == lost
+}
+
+test "a dome that's freed catches up by itself" {
+  jam_the_dome_in_an_exposure(3600)
+  skip_to(3100s)
+  expect ask(watcher, "unjam dome") == "ok"
+  expect_share("blocked", 0.302)
+  expect_share("exposure_blocked", 0.041)
+  expect_polled("dome_jam=off dome_left=6.0")
+
+  skip_to(3110s)
+  expect_polled("blocked=0.000 exposure=running")
+  skip_to(3700s)
+  expect_polled("exposure=done")
+  expect_share("exposure_blocked", 0.034)
+  send(owner, "expose 10")
+  expect_polled("exposure_blocked=0.000")
+}
+
+test "rain closes the shutter of a jammed dome" {
+  jam_the_dome_in_an_exposure(600)
+  skip_to(200s)
+  send(watcher, "rain on")
+  skip_to(220s)
+  expect_polled("shutter=closed closed_by=rain exposure=interrupted_by_rain exposure_blocked=0.000")
+  expect ask(owner, "expose 10") == "error shutter_not_open"
+}
+
+test "however an exposure is cut short, it keeps the share that it had lost by then" {
+  jam_the_dome_in_an_exposure(3600)
+  skip_to(3100s)
+  lost = field(poll(), "exposure_blocked")
+  send(owner, each("abort", "stop", "close", "release", "rain on", "jam mount"))
+  skip_to(3700s)
+  expect field(poll(), "exposure_blocked") == lost and lost != "0.000"
+}
+
+test "a jammed dome refuses an exposure even with its slit in place, but isn't the first reason" {
+  jam_the_dome_in_an_exposure(10)
+  expect ask(owner, "expose 10") == "error exposing"
+  send(owner, "abort")
+  for line in ["expose 10", "expose 86400"] { expect ask(owner, line) == "error dome_jammed" }
+  send(owner, "goto 6 10")
+  expect ask(owner, "expose 10") == "error not_tracking"
+}
+
+// --- A jammed mount ---
+
+test "a mount that jams in a slew halts, and waits for an order once it's freed" {
+  start_observing()
+  is_timed = each(true, false)
+  if is_timed {
+    expect ask(watcher, "jam mount 10") == "ok"
+    expect_polled("slew_left=26.7 mount_jam=10.0")
+  }
+
+  skip_to(10s)
+  if not is_timed { expect ask(watcher, "jam mount") == "ok" }
+  halted = "mount=stopped hour_axis=-30.00000 dec_axis=30.00000 sets_in=none"
+  expect_polled("{halted} mount_jam=on")
+  for line in ["goto 5 10", "goto 18 -60", "park"] {
+    expect ask(owner, line) == "error mount_jammed"
+  }
+
+  expect ask(watcher, "park") == "error not_in_control"
+  expect ask(owner, "expose 10") == "error not_tracking"
+  skip_to(20s)
+  expect ask(watcher, "unjam mount") == "ok"
+  skip_to(100s)
+  expect_polled("{halted} mount_jam=off")
+  send(owner, "goto 5 10")
+}
+
+test "a mount that jams in a flip halts, and the dome turns to face it" {
+  start_observing()
+  send(owner, "goto 6.5 32")
+  send(watcher, "jam mount 3010.2")
+  skip_to(3100s)
+  expect_polled("mount=stopped side=west dome_left=0.0 blocked=0.000")
+  expect_angle("hour_axis", 54.80)
+  expect_angle("dec_axis", -17.80)
+}
+
+test "a jammed mount gives up its parking, and still takes a stop" {
+  start_observing()
+  skip_to(10s)
+  send(owner, "park")
+  skip_to(15s)
+  send(watcher, "jam mount")
+  if each(true, false) { expect ask(owner, "stop") == "ok" }
+  send(watcher, "unjam mount")
+  skip_to(100s)
+  expect_polled("mount=stopped hour_axis=-15.00000 dec_axis=15.00000 shutter=open")
 }
 
 test "a mount that jams in its parking place is still parked, but refuses to park" {
@@ -509,42 +547,22 @@ test "a mount that jams in its parking place is still parked, but refuses to par
   expect ask(owner, "park") == "ok side=east slew_left=0.0 flip_in=none sets_in=none"
 }
 
-test "an exposure is the first reason to refuse a goto, until it's aborted" {
+test "an exposure that finishes just as the mount jams is done" {
   start_observing()
   skip_to(100s)
-  expect_exposure_to_start(10)
-  expect ask(owner, "goto 18 0") == "error exposing"
-  expect ask(owner, "abort") == "ok"
-  skip_to(110s)
-  expect ask(owner, "goto 18 0") == "error below_horizon"
-  expect_polled("exposure=aborted exposure_left=0.0 exposure_blocked=0.000")
+  send(watcher, "jam mount 60")
+  send(owner, "expose 60")
+  skip_to(160s)
+  expect_polled("exposure=done mount=stopped")
+  expect_angle("hour_axis", -74.35)
 }
 
-test "the mount flips with nobody in control" {
-  start_observing("6.5 32")
-  skip_to(100s)
-  send(owner, "release")
-  skip_to(3020s)
-  expect_polled("mount=slewing side=east")
-  skip_to(3100s)
-  expect_polled("control=free mount=tracking ra=6.500000 dec=32.00000 side=east dome_left=0.0")
-  expect_polled("shutter=closed closed_by=release blocked=1.000")
-}
-
-test "parking from the west ends on the east" {
-  start_observing("8 -10.5")
-  skip_to(100s)
-  send(owner, "park")
-  skip_to(120s)
-  expect_polled("mount=slewing side=west dec_axis=-40.50000 slew_left=13.5")
-  skip_to(140s)
-  expect_polled("mount=parked side=east hour_axis=0.00000 dec_axis=0.00000")
-}
-
-test "an exposure is refused for the dome before it's refused for the horizon" {
+test "an exposure that the mount's jam will cut short is accepted, and then says so" {
   start_observing()
-  skip_to(30s)
-  expect ask(owner, "expose 86400") == "error dome_turning"
   skip_to(100s)
-  expect ask(owner, "expose 86400") == "error star_sets sets_in=19369.9"
+  send(watcher, "jam mount 59.9")
+  send(owner, "expose 60")
+  skip_to(160s)
+  expect_polled("exposure=interrupted_by_jam shutter=open closed_by=none")
+  expect ask(owner, "expose 10") == "error not_tracking"
 }
