@@ -11,6 +11,12 @@ fn opened_at(latitude: Latitude, max_silent_ticks: Size = 100 * hour) -> Observa
   observatory
 }
 
+type Arcseconds = Int where -300 <= it <= 300
+
+fn offset_by(east: Arcseconds, north: Arcseconds) -> Offset {
+  Offset { right_ascension: east * angle.arcsecond, declination: north * angle.arcsecond }
+}
+
 fn Observatory.run(edit self, count: Int) { @advance_to(@elapsed_ticks + count) }
 
 fn Observatory.star_at(self, hour_angle: Int, declination: Latitude) -> Star {
@@ -259,8 +265,8 @@ test "no light is lost when offsets throw the line of sight across the top of th
   observatory.settle_on(observatory.star_at(top.hour_angle - degree, top.declination))
   observatory.obey(owner, :expose(2400))
   for count in 0..240 {
-    shift = (if count % 2 == 0 { 300 } else { -300 }) * angle.arcsecond
-    observatory.obey(owner, :offset(Offset { right_ascension: shift, declination: shift }))
+    shift = if count % 2 == 0 { 300 } else { -300 }
+    observatory.obey(owner, :offset(offset_by(shift, shift)))
     expect observatory.blocked() == 0.0
     observatory.run(10)
   }
@@ -268,18 +274,9 @@ test "no light is lost when offsets throw the line of sight across the top of th
   expect observatory.exposure == :done and observatory.loss.share() == 0.0
 }
 
-fn Observatory.mount_after(self, count: Int) -> Mount {
-  var mount = copy @mount
-  for _ in 0..count { mount.tick() }
-  mount
-}
-
 // Returns the offset after which a tick leaves the slit furthest from that azimuth.
 fn Observatory.offset_away_from(self, azimuth: Bearing) -> Offset {
-  shift = 300 * angle.arcsecond
-  corners = [(shift, shift), (shift, -shift), (-shift, shift), (-shift, -shift)].map(
-    ((east, north)) => Offset { right_ascension: east, declination: north }
-  )
+  corners = [offset_by(300, 300), offset_by(300, -300), offset_by(-300, 300), offset_by(-300, -300)]
   corners.max_by(offset => {
     var later = copy self
     later.obey(owner, :offset(offset)) catch _ {}
@@ -288,25 +285,36 @@ fn Observatory.offset_away_from(self, azimuth: Bearing) -> Offset {
   }) else panic("there are four")
 }
 
+// On every tick of an hour's tracking, sends the offset that keeps the slit furthest from where the
+// star will need it `ticks_ahead` later. The light has to stay clear. Returns each refusal's tick
+// and reason.
+fn Observatory.hold_dome_back(edit self, ticks_ahead: Int) -> List<(Int, Refusal)> {
+  var ahead = copy @mount, refusals = List<(Int, Refusal)>()
+  for _ in 0..ticks_ahead { ahead.tick() }
+  for count in 0..hour {
+    if not @mount.is_tracking() { break }
+    offset = @offset_away_from(slit_azimuth_for(ahead))
+    @obey(owner, :offset(offset)) catch refusal { refusals.push((count, refusal)) }
+    if count % 100 == 0 { expect @blocked() == 0.0 }
+    @run(1)
+    ahead.tick()
+  }
+
+  refusals
+}
+
 test "offsets can't keep the dome's back to a star that has passed over its top" {
   set_time_limit(120s)
   var observatory = opened_at(32 * degree)
   top = through_the_top(observatory.site)
   observatory.settle_on(observatory.star_at(top.hour_angle - degree, top.declination))
-  var ahead = observatory.mount_after(300), refused_at = List<Int>()
   observatory.obey(owner, :expose(hour))
-  for count in 0..hour {
-    offset = observatory.offset_away_from(slit_azimuth_for(ahead))
-    observatory.obey(owner, :offset(offset)) catch :dome_turning { refused_at.push(count) }
-    observatory.run(1)
-    ahead.tick()
-  }
-
+  refusals = observatory.hold_dome_back(ticks_ahead: 300)
   expect observatory.exposure == :done and observatory.loss.share() == 0.0
 
   // It takes ten minutes of this to be refused, and under a minute for the dome to get free.
-  first = refused_at.first() else panic("none was refused")
-  expect refused_at.all(count => 6000 < count < first + 600)
+  (first, _) = refusals.first() else panic("none was refused")
+  expect refusals.all(((count, refusal)) => refusal is :dome_turning and 6000 < count < first + 600)
 }
 
 test "at any site, the worst offsets can't put a dome that has caught up in the light's way" (
@@ -319,15 +327,7 @@ test "at any site, the worst offsets can't put a dome that has caught up in the 
   top = through_the_top(observatory.site)
   declination = Latitude.of(top.declination + misses_by * angle.arcsecond) else return
   observatory.settle_on(observatory.star_at(top.hour_angle - degree, declination))
-  var ahead = observatory.mount_after(2 * Int(ticks_ahead))
-  for count in 0..hour {
-    if not observatory.mount.is_tracking() { return }
-    offset = observatory.offset_away_from(slit_azimuth_for(ahead))
-    observatory.obey(owner, :offset(offset)) catch _ {}  // A refusal is fine.
-    if count % 100 == 0 { expect observatory.blocked() == 0.0 }
-    observatory.run(1)
-    ahead.tick()
-  }
+  _ = observatory.hold_dome_back(2 * Int(ticks_ahead))  // Any refusal is fine.
 }
 
 test "an exposure's loss is the mean of what a poll at each of its ticks would call blocked" {
@@ -349,9 +349,9 @@ test "an exposure's loss is the mean of what a poll at each of its ticks would c
 
 fn degrees(value: F64) -> Int { angle.from_degrees(value) else panic("it's an angle") }
 
-type Arcseconds = Int where -300 <= it <= 300
-
 data Correction { east: Arcseconds, north: Arcseconds, ticks_after: u8 }
+
+fn Correction.offset(self) -> Offset { offset_by(@east, @north) }
 
 test "beside any edge, the tube is on the star plus the latest accepted offset" (
   corrections: List<Correction>,
@@ -367,17 +367,16 @@ test "beside any edge, the tube is on the star plus the latest accepted offset" 
   if each(true, false) { observatory.obey(owner, :expose(100)) }
 
   for correction in corrections {
-    east = correction.east * degree / 3600
-    north = correction.north * degree / 3600
+    offset = correction.offset()
     before = copy observatory
-    observatory.obey(owner, :offset(Offset { right_ascension: east, declination: north })) catch _ {
+    observatory.obey(owner, :offset(offset)) catch _ {
       expect observatory.mount == before.mount and observatory.exposure == before.exposure
       continue
     }
 
     wanted = Star {
-      right_ascension: (star.right_ascension + east).floor_mod(angle.turn),
-      declination: star.declination + north,
+      right_ascension: (star.right_ascension + offset.right_ascension).floor_mod(angle.turn),
+      declination: star.declination + offset.declination,
     }
 
     expect observatory.mount.is_tracking() and observatory.mount.side == before.mount.side
@@ -418,12 +417,10 @@ test "once the dome has caught up, an exposure may start amid any offsets, and l
 
   for correction in corrections {
     if not observatory.mount.is_tracking() { return }
-    offset = Offset {
-      right_ascension: correction.east * angle.arcsecond,
-      declination: correction.north * angle.arcsecond,
+    observatory.obey(owner, :offset(correction.offset())) catch refusal {
+      expect refusal != :dome_turning
     }
 
-    observatory.obey(owner, :offset(offset)) catch refusal { expect refusal != :dome_turning }
     observatory.expect_dome_ready()
     length = Int(correction.ticks_after) + 1
     observatory.obey(owner, :expose(length)) catch :flip_needed | :star_sets { continue }
