@@ -353,24 +353,16 @@ data Correction { east: Arcseconds, north: Arcseconds, ticks_after: u8 }
 
 fn Correction.offset(self) -> Offset { offset_by(@east, @north) }
 
-test "beside any edge, the tube is on the star plus the latest accepted offset" (
-  corrections: List<Correction>,
-) {
-  // After the slew, each is near a flip, a corner of the zone, the horizon or the pole.
-  (hour_angle, declination) =
-    each((4.4, 32.0), (4.4, 2.01), (-15.5, 1.99), (89.4, 0.0), (0.0, 89.95))
-  hemisphere = each(1, -1)
-  var observatory = opened_at(32 * hemisphere * degree)
-  star = observatory.star_at(degrees(hour_angle), hemisphere * degrees(declination))
-  observatory.settle_on(star)
-  expect observatory.mount.is_tracking()
-  if each(true, false) { observatory.obey(owner, :expose(100)) }
+// After each correction, the tube has to be on the star plus the latest offset that was accepted.
+fn Observatory.expect_true_guiding(edit self, star: Star, corrections: [Correction]) {
+  expect @mount.is_tracking()
+  if each(true, false) { @obey(owner, :expose(100)) }
 
   for correction in corrections {
     offset = correction.offset()
-    before = copy observatory
-    observatory.obey(owner, :offset(offset)) catch _ {
-      expect observatory.mount == before.mount and observatory.exposure == before.exposure
+    before = copy self
+    @obey(owner, :offset(offset)) catch _ {
+      expect @mount == before.mount and @exposure == before.exposure
       continue
     }
 
@@ -379,18 +371,58 @@ test "beside any edge, the tube is on the star plus the latest accepted offset" 
       declination: star.declination + offset.declination,
     }
 
-    expect observatory.mount.is_tracking() and observatory.mount.side == before.mount.side
+    expect @mount.is_tracking() and @mount.side == before.mount.side
     for _ in 0..correction.ticks_after {
-      was_exposing = observatory.exposure.is_running()
-      observatory.run(1)
-      if was_exposing { expect observatory.mount.is_tracking() }
-      if observatory.mount.is_tracking() {
-        expect observatory.is_on(wanted) and observatory.sight().direction.z > -1e-12
-      }
+      was_exposing = @exposure.is_running()
+      @run(1)
+      if was_exposing { expect @mount.is_tracking() }
+      if @mount.is_tracking() { expect @is_on(wanted) and @sight().direction.z > -1e-12 }
     }
   }
 
-  expect observatory.loss.share() == 0.0
+  expect @loss.share() == 0.0
+}
+
+// The mount is sent to a star at the hour angle `sent_at`, which chooses its side, and tracks it to
+// `guided_at`. An offset of `beyond` is then refused, which shows that the edge is within reach.
+table Edge | sent_at: F64 | guided_at: F64 | declination: F64 | beyond: (Int, Int)
+    | refusal: Refusal {
+  flip        | -5.1   | 4.95   | 32.0  | (-300, 0)    | :flip_needed
+  zone_corner | -5.1   | 4.95   | 2.01  | (-300, -300) | :flip_needed
+  zone_behind | -14.99 | -14.95 | 1.99  | (300, 0)     | :flip_needed
+  horizon     | 89.4   | 89.95  | 0.0   | (-300, 0)    | :below_horizon
+  pole        | 0.0    | 0.5    | 89.95 | (0, 300)     | :past_pole
+}
+
+test "beside any edge, the tube is on the star plus the latest accepted offset" (
+  corrections: List<Correction>,
+) {
+  edge = each(Edge.all)
+  hemisphere = each(1, -1)
+  declination = hemisphere * degrees(edge.declination)
+  var observatory = opened_at(32 * hemisphere * degree)
+
+  // The long slew comes first, since the star would leave the edge behind during it.
+  observatory.settle_on(observatory.star_at(degrees(edge.sent_at), declination))
+  star = observatory.star_at(degrees(edge.sent_at), declination)
+  observatory.obey(owner, :goto(star))
+  observatory.run(degrees(edge.guided_at - edge.sent_at) / sky.turn_per_tick)
+
+  (east, north) = edge.beyond
+  too_far = offset_by(east, hemisphere * north)
+  expect observatory.obey(owner, :offset(too_far)) fails given and given == edge.refusal
+  observatory.expect_true_guiding(star, corrections)
+}
+
+test "far from any edge, the tube is on the star plus the latest accepted offset" (
+  corrections: List<Correction>,
+) {
+  (hour_angle, declination) = each((4.4, 32.0), (4.4, 2.01), (-15.5, 1.99))
+  hemisphere = each(1, -1)
+  var observatory = opened_at(32 * hemisphere * degree)
+  star = observatory.star_at(degrees(hour_angle), hemisphere * degrees(declination))
+  observatory.settle_on(star)
+  observatory.expect_true_guiding(star, corrections)
 }
 
 // While the mount tracks, the dome is no reason to refuse an exposure, and lets all the light in.
