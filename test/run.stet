@@ -1,5 +1,6 @@
 // A check of the built server, for what a simulation can't show: real sockets, a real clock and
-// load. It runs at the highest speed, where an hour takes 3.6 seconds.
+// load. It runs at the highest speed, where an hour takes 3.6 seconds. Each scene has a fresh
+// server, whose sidereal time starts at 6 hours.
 import exec
 import net
 import settings
@@ -26,10 +27,15 @@ fn ask_until(client: net.Conn, line: Str, wanted: Str) {
   }
 }
 
-fn observe_through_a_flip(port: net.Port) {
+// Returns a client that's in control, and has told the shutter to open.
+fn open_up(port: net.Port) -> net.Conn {
   client = net.connect("127.0.0.1", port)
-  ask_until(client, "control", "ok")
-  ask_until(client, "open", "ok")
+  for line in ["control", "open"] { ask_until(client, line, "ok") }
+  client
+}
+
+fn observe_through_a_flip(port: net.Port) {
+  client = open_up(port)
 
   // This star never sets, and is 2.5 hours short of the meridian when the server starts.
   ask_until(client, "goto 8.5 60", "side=west")
@@ -40,11 +46,15 @@ fn observe_through_a_flip(port: net.Port) {
   ask_until(client, "poll", "mount=tracking ra=8.500000 dec=60.00000")
 }
 
+fn hang_up_with_the_shutter_open(port: net.Port) {
+  ask_until(open_up(port), "poll", "shutter=open ")  // Nothing keeps this client, so it hangs up.
+  ask_until(net.connect("127.0.0.1", port), "poll", "closed shutter_left=0.0 closed_by=disconnect")
+}
+
 // This is the most work that a tick can be, since every one of them traces the light.
 fn expose_behind_a_jammed_dome(port: net.Port) {
-  client = net.connect("127.0.0.1", port)
-  for line in ["control", "open", "goto 8.5 10"] { ask_until(client, line, "ok") }
-  ask_until(client, "expose 5000", "ok")
+  client = open_up(port)
+  for line in ["goto 5 10", "expose 5000"] { ask_until(client, line, "ok") }
   started = Clock.monotonic()
   ask_until(client, "jam dome", "ok")
 
@@ -59,19 +69,22 @@ fn expose_behind_a_jammed_dome(port: net.Port) {
 
 // These lines are as long as any can be, and would take the tube far away if they added up.
 fn guide_as_fast_as_possible(port: net.Port) {
-  client = net.connect("127.0.0.1", port)
-  for line in ["control", "unjam dome", "open", "goto 8.5 80"] { ask_until(client, line, "ok") }
-  ask_until(client, "expose 3600", "ok")
+  client = open_up(port)
+
+  // This star has passed the meridian, so no flip is near.
+  for line in ["goto 5.5 80", "expose 3600"] { ask_until(client, line, "ok") }
   line = "offset 300 -300.{"0".repeat(240)}"
   for _ in 0..20 {
     if ask(client, line, 500) != "ok\n".repeat(500) { panic("an offset was refused") }
   }
 
-  ask_until(client, "poll", "mount=tracking ra=8.505556 dec=79.91667")
+  ask_until(client, "poll", "mount=tracking ra=5.505556 dec=79.91667")
   ask_until(client, "poll", "exposure=done")
 }
 
 fn poll_in_a_crowd(port: net.Port) {
+  // The mount goes on tracking once this client has left.
+  ask_until(open_up(port), "goto 5.5 80", "ok")
   _ = tasks.map_index(200, _ => {
     replies = ask(net.connect("127.0.0.1", port), "poll{" ".repeat(250)}", 50)
     if replies.count("ok time=") != 50 { panic("a poll went wrong") }
@@ -80,7 +93,6 @@ fn poll_in_a_crowd(port: net.Port) {
 
 // Waiting for the reply to `release` means that a client never races its own old connection.
 fn reconnect_at_once(port: net.Port) {
-  ask_until(net.connect("127.0.0.1", port), "poll", "control=free")
   for _ in 0..1000 {
     client = net.connect("127.0.0.1", port)
     for line in ["control", "release"] {
@@ -91,8 +103,8 @@ fn reconnect_at_once(port: net.Port) {
 
 // The polls wait unread while the server is suspended, so they don't break the silence.
 fn poll_through_a_pause(server: exec.Child, port: net.Port) {
-  client = net.connect("127.0.0.1", port)
-  for line in ["control", "open", "goto 8.5 80", "expose 9000"] { ask_until(client, line, "ok") }
+  client = open_up(port)
+  for line in ["goto 8.5 80", "expose 9000"] { ask_until(client, line, "ok") }
   if Exec.signal(server, :stop, false) is not :done { panic("the server wasn't suspended") }
   for _ in 0..6 {
     _ = tasks.sleep(500ms)
@@ -131,31 +143,32 @@ fn server_command(port: net.Port, options: [Text]) -> exec.Command {
   exec.any_program(program, usual + options)
 }
 
-fn start_server(port: net.Port, silence: Duration) -> exec.Child {
+// Gives a scene a server of its own, which then has to stop cleanly.
+fn with_server<E>(port: net.Port, silence: Duration = 30s, scene: fn(exec.Child) fails E) {
   command = server_command(port, ["--speed", "1000", "--silence", "{silence}"])
   :started(server) = exec.start(command, exec.Start { output: :pipe, error: :inherit })
     else panic("the server didn't start")
   if Exec.stream(server, :output)?.next() is none { panic("the server didn't start") }
-  server
-}
-
-fn main() {
-  port = settings.port("PORT") else panic("PORT isn't set")
-  start_with_bad_options(port)
-  server = start_server(port, 30s)
-  start_a_second_server(port)
-  observe_through_a_flip(port)  // Its client hangs up at the end.
-  ask_until(net.connect("127.0.0.1", port), "poll", "closed shutter_left=0.0 closed_by=disconnect")
-  expose_behind_a_jammed_dome(port)
-  guide_as_fast_as_possible(port)
-  reconnect_at_once(port)
-  poll_in_a_crowd(port)
+  scene(server)
 
   // On Windows, :term is a kill.
   stopped = exec.stop(server, :term, 10s)
   if stopped is not :exited(0) and Process.system() is not :windows {
     panic("the server didn't stop cleanly")
   }
+}
 
-  if Process.system() is not :windows { poll_through_a_pause(start_server(port, 2s), port) }
+fn main() {
+  port = settings.port("PORT") else panic("PORT isn't set")
+  start_with_bad_options(port)
+  with_server(port, _ => start_a_second_server(port))
+  with_server(port, _ => observe_through_a_flip(port))
+  with_server(port, _ => hang_up_with_the_shutter_open(port))
+  with_server(port, _ => expose_behind_a_jammed_dome(port))
+  with_server(port, _ => guide_as_fast_as_possible(port))
+  with_server(port, _ => reconnect_at_once(port))
+  with_server(port, _ => poll_in_a_crowd(port))
+  if Process.system() is not :windows {
+    with_server(port, silence: 2s, server => poll_through_a_pause(server, port))
+  }
 }
